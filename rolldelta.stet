@@ -1,0 +1,3 @@
+// Brings old bytes up to date by sending mostly what changed.
+
+pub module
