@@ -1,0 +1,49 @@
+// The rolling checksum. It's a polynomial in the window's bytes, modulo 2^64, so the next window's
+// follows from this one's in two multiplications. Its high bits are the best mixed.
+//
+// Signatures hold these checksums, so changing them changes the format.
+
+// 2^64 divided by the golden ratio. It's odd, so no byte's weight ever wraps to 0.
+const multiplier: u64 = 0x9e37_79b9_7f4a_7c15
+
+const group_size = 64
+
+// The weight of each byte in a window of one group.
+const group_weights: List<u64> = List.filled_by(group_size, i => first_weight(group_size - i))
+
+// The definition, which `of_window` and `roll` have to agree with.
+fn plain(window: [u8]) -> u64 {
+  var sum: u64 = 0
+  for byte in window { sum = (sum +% u64(byte)) *% multiplier }
+  sum
+}
+
+// Takes a group of bytes at a time, so that no multiplication waits for the one before it.
+pub simd fn of_window(window: [u8]) -> u64 {
+  tested claim result == plain(window)
+
+  weights = group_weights[..group_size]
+  var sum: u64 = 0, at = 0
+  while at + group_size <= window.size {
+    group = window[at..at + group_size]
+    var group_sum: u64 = 0
+    for i in 0..group_size { group_sum +%= u64(group[i]) *% weights[i] }
+    sum = sum *% weights[0] +% group_sum
+    at += group_size
+  }
+
+  for byte in window[at..] { sum = (sum +% u64(byte)) *% multiplier }
+  sum
+}
+
+// What the first byte of a window of this size is multiplied by.
+pub fn first_weight(window_size: Int) -> u64 {
+  var weight: u64 = 1
+  for _ in 0..window_size { weight *%= multiplier }
+  weight
+}
+
+// Moves the window on by one byte. `weight` is the `first_weight` of its size.
+pub fn roll(sum: u64, leaving: u8, entering: u8, weight: u64) -> u64 {
+  (sum +% (u64(entering) -% u64(leaving) *% weight)) *% multiplier
+}
