@@ -1,0 +1,96 @@
+// A signature in memory, with the index that finds a block by its contents.
+import ./signer { BlockSize }
+
+pub data Block<n> { checksum: u64, hash: [u8; n] }
+
+// What's known about the old data. The strong hash gives `n` bytes.
+pub type Signature<n> {
+  pub readonly block_size: BlockSize,
+  pub readonly old_size: Size,
+  internal readonly hash: fn([u8]) -> [u8; n],
+
+  // The blocks of full size, in order, and the shorter one after them if there is one.
+  internal readonly blocks: List<Block<n>>,
+  internal readonly short_block: Block<n>?,
+
+  // The numbers of `blocks`, sorted by checksum, hash and number. A binary search stays quick even
+  // if most blocks are alike, as on an empty disk or in a hostile signature.
+  order: List<Size>,
+
+  // Checksums are divided evenly into buckets. Each has a range of `order`, and a Bloom filter of
+  // one word that rules out almost every window without reading that range.
+  bucket_starts: List<Size>,
+  filters: List<u64>,
+} where filters.size > 0, bucket_starts.size == filters.size + 1
+
+// With two, about one window in 200 gets through a filter by chance.
+const blocks_per_bucket = 2
+
+// `blocks` has every block of the old data, including a short one at its end.
+internal fn Signature.new(
+  take hash: fn([u8]) -> [u8; n],
+  block_size: BlockSize,
+  old_size: Size,
+  take blocks: List<Block<n>>,
+) -> Signature<n> {
+  require blocks.size == old_size.ceil_div(block_size)
+
+  short_block = if old_size % block_size == 0 { none } else { blocks.pop() }
+  var order = List.filled_by(blocks.size, number => Size(number))
+  order.sort_by(number => (blocks[number].checksum, blocks[number].hash[..]))
+
+  bucket_count = blocks.size / blocks_per_bucket + 1
+  var filters = List.filled(bucket_count, u64(0)), bucket_starts = List<Size>()
+  for position, number in order {
+    checksum = blocks[number].checksum
+    bucket = bucket_of(checksum, bucket_count)
+    filters[bucket] |= filter_bits(checksum)
+    bucket_starts.grow_to(bucket + 1, position)
+  }
+
+  bucket_starts.grow_to(bucket_count + 1, order.size)
+  Signature { block_size, old_size, hash, blocks, short_block, order, bucket_starts, filters }
+}
+
+// A larger checksum never has an earlier bucket, so each bucket is one range of `order`.
+fn bucket_of(checksum: u64, bucket_count: Size) -> Int { Int(checksum.mul_high(u64(bucket_count))) }
+
+// These come from the middle of the checksum, since its top picks the bucket and its bottom is
+// poorly mixed.
+fn filter_bits(checksum: u64) -> u64 {
+  (u64(1) << ((checksum >> 20) & 63)) | (u64(1) << ((checksum >> 26) & 63))
+}
+
+// A quick test. It's true for the checksum of each full block, and seldom for any other.
+internal inline fn Signature.may_have_checksum(self, checksum: u64) -> Bool {
+  bits = filter_bits(checksum)
+  (@filters[bucket_of(checksum, @filters.size)] & bits) == bits
+}
+
+internal fn Signature.has_checksum(self, checksum: u64) -> Bool {
+  numbers = @bucket(checksum)
+  position = numbers.partition_point(number => @blocks[number].checksum < checksum)
+  position < numbers.size and @blocks[numbers[position]].checksum == checksum
+}
+
+// Returns the number of a full block that equals `wanted`. Among several, it picks the first from
+// `preferred` on, or else the first of all, so that a run of equal blocks is copied as one range.
+internal fn Signature.find_block(self, wanted: Block<n>, preferred: Size) -> Size? {
+  @find_block_from(wanted, preferred) else @find_block_from(wanted, 0)
+}
+
+fn Signature.find_block_from(self, wanted: Block<n>, first: Size) -> Size? {
+  numbers = @bucket(wanted.checksum)
+  position = numbers.partition_point(number => {
+    block = @blocks[number]
+    (block.checksum, block.hash[..], number) < (wanted.checksum, wanted.hash[..], first)
+  })
+
+  number = try numbers.get(position)
+  if @blocks[number] == wanted { number } else { none }
+}
+
+fn Signature.bucket(self, checksum: u64) -> [Size] {
+  bucket = bucket_of(checksum, @filters.size)
+  @order[@bucket_starts[bucket]..@bucket_starts[bucket + 1]]
+}
