@@ -2,7 +2,13 @@
 
 pub module
 
+import ./core/signature
+import ./core/signature_reader
 import ./core/signer
 
 pub type BlockSize = signer.BlockSize
 pub type Signer<n> = signer.Signer<n>
+
+pub type Signature<n> = signature.Signature<n>
+pub type SignatureReader<n> = signature_reader.SignatureReader<n>
+pub type SignatureError = signature_reader.SignatureError
