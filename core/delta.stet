@@ -1,0 +1,90 @@
+// The delta format: the magic bytes, and then instructions. README.md lays it out.
+import leb128
+
+pub const magic: [u8] = "RDD1"
+
+// A literal's bytes come right after its instruction, and so do the digest's. The digest is last.
+pub type Instruction = copy_old(offset: Size, size: Size) | literal(size: Size) | digest(size: Size)
+
+pub type Parsed = whole(Instruction) | partial | invalid
+
+const digest_tag: u8 = 0
+const copy_tag: u8 = 1
+const literal_tag: u8 = 2
+
+// A tag and two numbers.
+pub const max_instruction_size = 1 + 2 * leb128.max_size
+
+pub fn put(edit out: List<u8>, instruction: Instruction) {
+  match instruction {
+    :copy_old(offset, size) => {
+      out.push(copy_tag)
+      leb128.put(edit out, u64(offset))
+      leb128.put(edit out, u64(size))
+    }
+    :literal(size) => {
+      out.push(literal_tag)
+      leb128.put(edit out, u64(size))
+    }
+    :digest(size) => {
+      out.push(digest_tag)
+      leb128.put(edit out, u64(size))
+    }
+  }
+}
+
+// Reads the instruction that `bytes` start with.
+pub fn parse(bytes: [u8]) -> Parsed {
+  tag = bytes.first() else return :partial
+  if tag != copy_tag and tag != literal_tag and tag != digest_tag { return :invalid }
+
+  // A number that can't be read is either unfinished or too long, and more bytes will show which.
+  unreadable: Parsed = if bytes.size < max_instruction_size { :partial } else { :invalid }
+  var at = 1
+  first = Size.of(leb128.read(bytes, edit at) else return unreadable) else return :invalid
+  if tag == literal_tag { return :whole(:literal(first)) }
+  if tag == digest_tag { return :whole(:digest(first)) }
+
+  second = Size.of(leb128.read(bytes, edit at) else return unreadable) else return :invalid
+  :whole(:copy_old(first, second))
+}
+
+data Range { start: Size, end: Size } where start <= end
+
+// Writes a delta, and joins the copies of neighboring ranges into one.
+pub type Writer { output: List<u8>, open_copy: Range? = none }
+
+pub fn Writer.new() -> Writer { Writer { output: copy magic } }
+
+pub fn Writer.add_copy(edit self, start: Size, end: Size) {
+  require start <= end
+
+  if @open_copy is some(open) and open.end == start {
+    @open_copy = Range { start: open.start, end }
+  } else {
+    @close_copy()
+    @open_copy = Range { start, end }
+  }
+}
+
+pub fn Writer.add_literal(edit self, bytes: [u8]) {
+  if bytes.is_empty() { return }
+  @close_copy()
+  put(edit @output, :literal(bytes.size))
+  @output.extend(bytes)
+}
+
+// Removes and returns the bytes that are ready. A copy isn't ready while it may still grow.
+pub fn Writer.take_output(edit self) -> List<u8> { @output.take() }
+
+// Ends the delta, and returns the bytes that haven't been taken.
+pub fn Writer.finish(take self, digest: [u8]) -> List<u8> {
+  @close_copy()
+  put(edit @output, :digest(digest.size))
+  @output + digest
+}
+
+fn Writer.close_copy(edit self) {
+  range = @open_copy.take() else return
+  put(edit @output, :copy_old(range.start, range.end - range.start))
+}

@@ -1,0 +1,28 @@
+test "an instruction reads back, but not before its last byte" (instruction: Instruction) {
+  var bytes = List<u8>()
+  put(edit bytes, instruction)
+  expect parse(bytes) == :whole(instruction)
+  for size in 0..bytes.size { expect parse(bytes[..size]) == :partial }
+}
+
+test "an unknown tag and a number that's too large are invalid" {
+  expect parse([3]) == :invalid
+  expect parse(concat([[literal_tag], [0xff; 8], [0x7f]])) == :invalid
+  expect parse(concat([[copy_tag, 0], [0xff; 8], [0x7f]])) == :invalid
+  expect parse(concat([[copy_tag], [0xff; 20]])) == :invalid
+  expect parse(concat([[copy_tag, 0], [0xff; 19]])) == :invalid
+}
+
+test "a writer joins only the copies that touch, with nothing between them" {
+  var writer = Writer.new()
+  writer.add_copy(0, 100)
+  writer.add_literal("")
+  writer.add_copy(100, 300)
+  expect writer.take_output() == "RDD1".bytes
+
+  writer.add_literal("hi")
+  writer.add_copy(300, 301)
+  writer.add_copy(7, 9)
+  expect writer.finish("sum")
+    == concat([[1, 0, 0xac, 2], [2, 2], "hi", [1, 0xac, 2, 1], [1, 7, 2], [0, 3], "sum"])
+}
