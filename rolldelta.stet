@@ -2,6 +2,8 @@
 
 pub module
 
+import ./core/digest
+import ./core/patcher
 import ./core/signature
 import ./core/signature_reader
 import ./core/signer
@@ -12,3 +14,9 @@ pub type Signer<n> = signer.Signer<n>
 pub type Signature<n> = signature.Signature<n>
 pub type SignatureReader<n> = signature_reader.SignatureReader<n>
 pub type SignatureError = signature_reader.SignatureError
+
+pub trait Digest = digest.Digest
+
+pub type FetchSize = patcher.FetchSize
+pub type Patcher<D: Digest> = patcher.Patcher<D>
+pub type PatchError = patcher.PatchError

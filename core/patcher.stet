@@ -1,0 +1,163 @@
+// Rebuilds new data from a delta, which may come from a peer that isn't trusted.
+import ./delta { Instruction }
+import ./digest { Digest }
+
+pub table PatchError | message: Str {
+  not_a_delta        | "this isn't a rolldelta delta"
+  damaged            | "the delta is damaged"
+  truncated          | "the delta ends too soon"
+  outside_old_data   | "the delta copies from past the end of the old data"
+  bad_fetch          | "fetch didn't return the range that was asked for"
+  digest_mismatch    | "the result has the wrong digest, so the old data or the delta is wrong"
+  interrupted        | "an earlier fetch or write failed"
+}
+
+PatchError is Shown {
+  fn text(self) -> Text { @message }
+}
+
+pub type FetchSize = Size where it > 0
+
+pub const default_max_fetch: FetchSize = 1 << 16
+
+// A count is of the bytes that are still to come.
+type State = magic | instruction | literal(Size) | digest(Size) | failed(PatchError)
+
+// Turns chunks of a delta into the new data. What it writes is provisional until `finish` succeeds.
+pub unique type Patcher<D: Digest> {
+  old_size: Size,
+  max_fetch: FetchSize,
+  digest: D,
+  state: State = :magic,
+  partial: List<u8> = [],  // What has come so far of the magic bytes or of an instruction.
+  sent_digest: List<u8> = [],
+}
+
+// `digest` has to start as the Differ's did. A long copy is fetched `max_fetch` bytes at a time.
+pub fn Patcher.new(
+  old_size: Size,
+  take digest: D,
+  max_fetch: FetchSize = default_max_fetch,
+) -> Patcher<D> {
+  Patcher { old_size, max_fetch, digest }
+}
+
+// Takes the next chunk of the delta, and passes the new data that it describes to `write`, in
+// order. `fetch(offset, size)` returns that range of the old data, or none if it's not there. It's
+// only asked for ranges within `old_size`.
+//
+// A failure of either function is passed on. After any failure, every later call fails.
+pub fn Patcher.push<D: Digest, E>(
+  edit self,
+  chunk: [u8],
+  fetch: fn(Size, Size) -> List<u8>? fails E,
+  write: fn([u8]) fails E,
+) fails PatchError | E {
+  var rest = chunk
+  while not rest.is_empty() and @state is not :failed(_) {
+    // If `fetch` or `write` fails part of the way through, this is the state that's left.
+    state = replace(edit @state, :failed(:interrupted))
+    piece = rest.first_items(wanted_size(state))
+    rest = rest[piece.size..]
+    @state = @read_piece(state, piece, fetch, write)
+  }
+
+  if @state is :failed(error) { fail error }
+}
+
+// Ends the delta. It succeeds only if all that was written has the digest that the delta ends with.
+pub fn Patcher.finish(take self) fails PatchError {
+  match @state {
+    :digest(0) => if @sent_digest != @digest.value() { fail :digest_mismatch }
+    :magic | :instruction | :literal(_) | :digest(_) => fail :truncated
+    :failed(error) => fail error
+  }
+}
+
+// The most bytes that `read_piece` can take at once.
+fn wanted_size(state: State) -> Int {
+  if state is :literal(left) | :digest(left) { max(left, 1) } else { 1 }
+}
+
+// Takes in the delta's next bytes, and returns the state that follows them.
+fn Patcher.read_piece<D: Digest, E>(
+  edit self,
+  state: State,
+  piece: [u8],
+  fetch: fn(Size, Size) -> List<u8>? fails E,
+  write: fn([u8]) fails E,
+) -> State fails E {
+  require 1 <= piece.size <= wanted_size(state)
+
+  match state {
+    :magic => {
+      @partial.extend(piece)
+      if not delta.magic.starts_with(@partial) { return :failed(:not_a_delta) }
+      if @partial.size < delta.magic.size { return :magic }
+      @partial.clear()
+      :instruction
+    }
+    :instruction => {
+      @partial.extend(piece)
+      match delta.parse(@partial) {
+        :partial => :instruction
+        :invalid => :failed(:damaged)
+        :whole(instruction) => {
+          @partial.clear()
+          @start(instruction, fetch, write)
+        }
+      }
+    }
+    :literal(left) => {
+      emit(piece, edit @digest, write)
+      in_literal(left - piece.size)
+    }
+    :digest(0) => :failed(:damaged)  // Nothing may follow the digest.
+    :digest(left) => {
+      @sent_digest.extend(piece)
+      :digest(left - piece.size)
+    }
+    :failed(error) => :failed(error)
+  }
+}
+
+fn Patcher.start<D: Digest, E>(
+  edit self,
+  instruction: Instruction,
+  fetch: fn(Size, Size) -> List<u8>? fails E,
+  write: fn([u8]) fails E,
+) -> State fails E {
+  match instruction {
+    :copy_old(offset, size) => {
+      if offset + size > @old_size { return :failed(:outside_old_data) }
+      var done = 0
+      while done < size {
+        piece_size = min(size - done, @max_fetch)
+        piece = fetch(offset + done, piece_size) else return :failed(:bad_fetch)
+        if piece.size != piece_size { return :failed(:bad_fetch) }
+        emit(piece, edit @digest, write)
+        done += piece_size
+      }
+
+      :instruction
+    }
+    :literal(size) => in_literal(size)
+
+    // The size is tested now so that a delta can't fill memory with an endless digest.
+    :digest(size) => if size == @digest.value().size {
+      :digest(size)
+    } else {
+      :failed(:digest_mismatch)
+    }
+  }
+}
+
+fn in_literal(left: Size) -> State {
+  if left == 0 { :instruction } else { :literal(left) }
+}
+
+// All output goes through here, so the digest covers exactly what's written.
+fn emit<D: Digest, E>(bytes: [u8], edit digest: D, write: fn([u8]) fails E) fails E {
+  digest.add(bytes)
+  write(bytes)
+}

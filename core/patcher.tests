@@ -1,0 +1,96 @@
+import ./helpers { Verbatim, cut }
+
+const digits: [u8] = "0123456789"
+
+// Copies "234", adds "ab", copies "789", and ends with the Verbatim digest.
+const sample: List<u8> = concat(["RDD1", [1, 2, 3], [2, 2], "ab", [1, 7, 3], [0, 8], "234ab789"])
+
+fn fetch_digits(offset: Size, size: Size) -> List<u8>? { copy digits[offset..offset + size] }
+
+fn discard(_bytes: [u8]) {}
+
+fn rebuilt(base: [u8], chunks: [[u8]]) -> List<u8> {
+  var patcher = Patcher.new(base.size, Verbatim {}, max_fetch: 2), output = List<u8>()
+  for chunk in chunks {
+    patcher.push(chunk, (at, size) => copy base[at..at + size], bytes => output.extend(bytes))
+  }
+
+  patcher.finish()
+  output
+}
+
+test "copies and literals are written in order, in any chunks" (sizes: [u8]) {
+  expect rebuilt(digits, cut(sample, sizes.map(size => size % 6))) == "234ab789".bytes
+  expect rebuilt(digits, sample.chunks(1).list()) == "234ab789".bytes
+}
+
+test "empty copies and literals add nothing" {
+  expect rebuilt(digits, [concat(["RDD1", [1, 10, 0], [2, 0], [0, 0]])]).is_empty()
+}
+
+test "a long copy is fetched in pieces" {
+  var patcher = Patcher.new(10, Verbatim {}, max_fetch: 4), ranges = List<(Size, Size)>()
+  patcher.push(concat(["RDD1", [1, 1, 9]]), (offset, size) => {
+    ranges.push((offset, size))
+    fetch_digits(offset, size)
+  }, discard)
+
+  expect ranges == [(1, 4), (5, 4), (9, 1)]
+}
+
+test "a wrong base is caught if the delta copies what's wrong" {
+  expect rebuilt("012X456789", [sample]) fails :digest_mismatch
+  expect rebuilt("012345678", [sample]) fails :outside_old_data
+  expect rebuilt("XX234XX789X", [sample]) == "234ab789".bytes
+}
+
+test "a delta that's cut off anywhere is refused" {
+  for size in 0..sample.size { expect rebuilt(digits, [sample[..size]]) fails :truncated }
+}
+
+test "a delta with any bit flipped is refused" {
+  for at in 0..sample.size {
+    for bit in 0..8 {
+      var damaged = copy sample
+      damaged[at] ^= u8(1) << bit
+      expect rebuilt(digits, [damaged]) fails _
+    }
+  }
+}
+
+test "a malformed delta is refused" {
+  largest = concat([[0xff; 7], [0x7f]])
+  expect rebuilt(digits, ["RDS1".bytes]) fails :not_a_delta
+  expect rebuilt(digits, [concat(["RDD1", [3]])]) fails :damaged
+  expect rebuilt(digits, [sample + [0]]) fails :damaged
+  expect rebuilt(digits, [concat(["RDD1", [1], largest, largest])]) fails :outside_old_data
+  expect rebuilt(digits, [concat(["RDD1", [2], largest, "ab"])]) fails :truncated
+  expect rebuilt(digits, [concat(["RDD1", [0], largest])]) fails :digest_mismatch
+}
+
+test "a fetch that returns too little, too much or nothing stops the rebuild" {
+  answer: List<u8>? = each(none, some(copy "23".bytes), some(copy "2345".bytes))
+  var patcher = Patcher.new(10, Verbatim {}), written = 0
+  expect patcher.push(sample, (_, _) => answer, bytes => written += bytes.size) fails :bad_fetch
+  expect written == 0
+  expect patcher.finish() fails :bad_fetch
+}
+
+data DiskError {}
+
+fn failing_fetch(_offset: Size, _size: Size) -> List<u8>? { fail DiskError {} }
+
+test "a failed fetch is passed on, and the rebuild can't go on" {
+  var patcher = Patcher.new(10, Verbatim {})
+  expect patcher.push(sample, failing_fetch, discard) fails DiskError {}
+  expect patcher.push([], fetch_digits, discard) fails :interrupted
+  expect patcher.finish() fails :interrupted
+}
+
+// The digest has taken those bytes by then, so it would match although they were lost.
+test "a rebuild can't succeed after a failed write" {
+  var patcher = Patcher.new(10, Verbatim {})
+  expect patcher.push(sample[..7], fetch_digits, _ => fail DiskError {}) fails DiskError {}
+  expect patcher.push(sample[7..], fetch_digits, discard) fails :interrupted
+  expect patcher.finish() fails :interrupted
+}
