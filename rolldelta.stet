@@ -2,6 +2,7 @@
 
 pub module
 
+import ./core/differ
 import ./core/digest
 import ./core/patcher
 import ./core/signature
@@ -16,6 +17,7 @@ pub type SignatureReader<n> = signature_reader.SignatureReader<n>
 pub type SignatureError = signature_reader.SignatureError
 
 pub trait Digest = digest.Digest
+pub type Differ<n, D: Digest> = differ.Differ<n, D>
 
 pub type FetchSize = patcher.FetchSize
 pub type Patcher<D: Digest> = patcher.Patcher<D>

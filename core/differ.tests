@@ -1,0 +1,117 @@
+import leb128
+import sha256
+import ./helpers { SmallBlockSize, Verbatim, cut }
+import ./signature_reader { SignatureReader }
+import ./signer { Signer }
+
+fn signature_of(base: [u8], block_size: Int) -> Signature<32> {
+  var signer = Signer.new(sha256.sha256, block_size), reader = SignatureReader.new(sha256.sha256)
+  reader.push(signer.push(base))
+  reader.push(signer.finish())
+  reader.finish()
+}
+
+// The batches are tiny, so that short inputs cross many of their edges.
+fn delta_of(base: [u8], chunks: [[u8]], block_size: Int, spare: Int) -> List<u8> {
+  signature = signature_of(base, block_size)
+  var differ = Differ.with_batch_size(signature, Verbatim {}, block_size + spare)
+  var output = List<u8>()
+  for chunk in chunks { output += differ.push(chunk) }
+  output + differ.finish()
+}
+
+test "a delta has copies, literals and the digest" {
+  expect delta_of("abcdefgh", ["-abcdef+gh".bytes], 3, 99)
+    == concat(["RDD1", [2, 1], "-", [1, 0, 6], [2, 1], "+", [1, 6, 2], [0, 10], "-abcdef+gh"])
+}
+
+test "unchanged data is one copy, even if its blocks repeat" (start: [u8], size: SmallBlockSize) {
+  bytes = concat([start, [0; 30], start])
+  expect delta_of(bytes, [bytes], size, 5)
+    == concat(["RDD1", [1, 0], varint(bytes.size), [0], varint(bytes.size), bytes])
+}
+
+fn varint(number: Int) -> List<u8> {
+  var bytes = List<u8>()
+  leb128.put(edit bytes, u64(number))
+  bytes
+}
+
+// Where one byte of the new data comes from.
+type Source = old_byte(Int) | sent(u8)
+
+// The slow model. It compares each window with each old block, with no checksums or batches.
+fn model(base: [u8], new: [u8], size: Int) -> List<Source> {
+  starts = List.filled_by(base.size / size, number => number * size)
+  short = base[starts.size * size..]
+  var sources = List<Source>(), after_last = 0
+  while sources.size < new.size {
+    rest = new[sources.size..]
+    matches = starts.filter(start => rest.starts_with(base[start..start + size]))
+    if (matches.first_where(start => start >= after_last) else matches.first()) is some(start) {
+      for i in 0..size { sources.push(:old_byte(start + i)) }
+      after_last = start + size
+    } else if rest == short {
+      for i in base.size - short.size..base.size { sources.push(:old_byte(i)) }
+    } else {
+      sources.push(:sent(rest[0]))
+    }
+  }
+
+  sources
+}
+
+// Reads a delta as README.md describes it, and returns its sources and its digest.
+fn decoded(bytes: [u8]) -> (List<Source>, List<u8>) {
+  var sources = List<Source>(), at = 4
+  loop {
+    tag = bytes[at]
+    at += 1
+    first = Int(leb128.read(bytes, edit at) else panic("a number is cut off"))
+    if tag == 0 { return (sources, bytes[at..]) }
+    if tag == 1 {
+      size = Int(leb128.read(bytes, edit at) else panic("a size is cut off"))
+      for i in first..first + size { sources.push(:old_byte(i)) }
+    } else {
+      for byte in bytes[at..at + first] { sources.push(:sent(byte)) }
+      at += first
+    }
+  }
+}
+
+// With three letters, blocks often repeat and match by chance.
+type Letter = u8 where it < 3
+type Letters = List<Letter>
+type Part = reuse(u8, u8) | insert(Letters)
+
+fn edited(base: [u8], parts: [Part]) -> List<u8> {
+  parts.flat_map(part => match part {
+    :reuse(start, size) => base[Int(start) % (base.size + 1)..].first_items(size).list()
+    :insert(letters) => letters.map(letter => u8(letter))
+  })
+}
+
+test "a delta copies what the slow model copies" (
+  letters: Letters,
+  parts: [Part],
+  block_size: SmallBlockSize,
+  spare: u8,
+) {
+  base = letters.map(letter => u8(letter))
+  new = edited(base, parts)
+  expect decoded(delta_of(base, [new], block_size, spare % 20))
+    == (model(base, new, block_size), new)
+}
+
+test "chunks don't change a delta" (
+  letters: Letters,
+  parts: [Part],
+  sizes: [u8],
+  block_size: SmallBlockSize,
+) {
+  base = letters.map(letter => u8(letter))
+  new = edited(base, parts)
+  whole = delta_of(base, [new], block_size, 7)
+  expect delta_of(base, cut(new, sizes), block_size, 7) == whole
+  expect delta_of(base, new.chunks(1).list(), block_size, 7) == whole
+}
