@@ -1,4 +1,8 @@
 // Brings old bytes up to date by sending mostly what changed.
+//
+// The side that has the old data signs it. The side that has the new data makes a delta from that
+// signature, and the first side patches its old data with the delta. `sign`, `diff` and `patch` do
+// those steps in memory. Signer, SignatureReader, Differ and Patcher do them a chunk at a time.
 
 pub module
 
@@ -9,16 +13,56 @@ import ./core/signature
 import ./core/signature_reader
 import ./core/signer
 
+pub trait Digest = digest.Digest
+
 pub type BlockSize = signer.BlockSize
 pub type Signer<n> = signer.Signer<n>
 
 pub type Signature<n> = signature.Signature<n>
 pub type SignatureReader<n> = signature_reader.SignatureReader<n>
 pub type SignatureError = signature_reader.SignatureError
-
-pub trait Digest = digest.Digest
 pub type Differ<n, D: Digest> = differ.Differ<n, D>
 
 pub type FetchSize = patcher.FetchSize
 pub type Patcher<D: Digest> = patcher.Patcher<D>
 pub type PatchError = patcher.PatchError
+
+// Returns the signature of `old_data`.
+pub fn sign<n>(
+  old_data: [u8],
+  take hash: fn([u8]) -> [u8; n],
+  block_size: BlockSize = signer.default_block_size,
+) -> List<u8> {
+  var signing = Signer.new(hash, block_size)
+  start = signing.push(old_data)
+  start + signing.finish()
+}
+
+// Returns the delta that turns the signed data into `new_data`. `hash` is the one that signed it.
+pub fn diff<n, D: Digest>(
+  signature_bytes: [u8],
+  new_data: [u8],
+  take hash: fn([u8]) -> [u8; n],
+  take new_digest: D,
+) -> List<u8> fails SignatureError {
+  var reader = SignatureReader.new(hash)
+  reader.push(signature_bytes)
+  var diffing = Differ.new(reader.finish(), new_digest)
+  start = diffing.push(new_data)
+  start + diffing.finish()
+}
+
+// Returns the new data, once its digest has matched. A short delta can describe far more than fits
+// in memory, so give one from a stranger to a Patcher, whose `write` can stop it.
+pub fn patch<D: Digest>(old_data: [u8], delta: [u8], take new_digest: D) -> List<u8>
+    fails PatchError {
+  var patching = Patcher.new(old_data.size, new_digest), new_data = List<u8>()
+  patching.push(
+    delta,
+    (offset, size) => old_data.slice(offset, offset + size)?.list(),
+    bytes => new_data.extend(bytes),
+  )
+
+  patching.finish()
+  new_data
+}
