@@ -30,20 +30,39 @@ pub fn next_block<n>(signature: Signature<n>, bytes: [u8], weight: u64, preferre
   Found { skipped: at, number: none }
 }
 
+const group_size = 64
+
 // Returns the position and the checksum of the first window that has some block's checksum. This is
 // the hot loop where data has changed.
 fn slide<n>(signature: Signature<n>, bytes: [u8], weight: u64) -> (Size, u64)? {
   require signature.block_size <= bytes.size
 
-  entering = bytes[signature.block_size..]
-  leaving = bytes[..entering.size]
-  var sum = checksum.of_window(bytes[..signature.block_size])
-  for at in 0..entering.size {
-    if signature.may_have_checksum(sum) and signature.has_checksum(sum) { return (at, sum) }
-    sum = checksum.roll(sum, leaving[at], entering[at], weight)
+  size = signature.block_size
+  var sum = checksum.of_window(bytes[..size])
+  if signature.has_checksum(sum) { return (0, sum) }
+
+  // A large signature's filters don't fit in the processor's cache. So a group of checksums is
+  // worked out first, and their filters are loaded side by side.
+  var sums = [u64(0); group_size], at = 0
+  while at + size < bytes.size {
+    entering = bytes[at + size..].first_items(group_size)
+    leaving = bytes[at..at + entering.size]
+    for i in 0..entering.size {
+      sum = checksum.roll(sum, leaving[i], entering[i], weight)
+      sums[i] = sum
+      signature.prefetch(sum)
+    }
+
+    for i in 0..entering.size {
+      if signature.may_have_checksum(sums[i]) and signature.has_checksum(sums[i]) {
+        return (at + i + 1, sums[i])
+      }
+    }
+
+    at += entering.size
   }
 
-  if signature.has_checksum(sum) { (entering.size, sum) } else { none }
+  none
 }
 
 // Whether `bytes` end with the old data's short last block.

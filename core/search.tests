@@ -19,6 +19,15 @@ test "a block is found at any position" {
   expect search(signature, "....def") == Found { skipped: 4, number: 1 }
 }
 
+test "a block is found at every position in and between groups" {
+  signature = signature_of("abcdefgh", 3)
+  for at in 0..3 * group_size {
+    start = ".".repeat(at)
+    expect search(signature, "{start}def") == Found { skipped: at, number: 1 }
+    expect search(signature, "{start}defabc") == Found { skipped: at, number: 1 }
+  }
+}
+
 test "bytes that may begin a block aren't skipped" {
   signature = signature_of("abcdefgh", 3)
   expect search(signature, "....de") == Found { skipped: 4, number: none }

@@ -23,7 +23,7 @@ pub type Signature<n> {
   filters: List<u64>,
 } where filters.size > 0, bucket_starts.size == filters.size + 1
 
-// With two, about one window in 200 gets through a filter by chance.
+// With two, about one window in 500 gets through a filter by chance.
 const blocks_per_bucket = 2
 
 // `blocks` has every block of the old data, including a short one at its end.
@@ -58,13 +58,20 @@ fn bucket_of(checksum: u64, bucket_count: Size) -> Int { Int(checksum.mul_high(u
 // These come from the middle of the checksum, since its top picks the bucket and its bottom is
 // poorly mixed.
 fn filter_bits(checksum: u64) -> u64 {
-  (u64(1) << ((checksum >> 20) & 63)) | (u64(1) << ((checksum >> 26) & 63))
+  bit_at(checksum >> 20) | bit_at(checksum >> 26) | bit_at(checksum >> 32)
 }
+
+fn bit_at(position: u64) -> u64 { u64(1) << (position & 63) }
 
 // A quick test. It's true for the checksum of each full block, and seldom for any other.
 internal inline fn Signature.may_have_checksum(self, checksum: u64) -> Bool {
   bits = filter_bits(checksum)
   (@filters[bucket_of(checksum, @filters.size)] & bits) == bits
+}
+
+// Starts to load what `may_have_checksum` will read.
+internal inline fn Signature.prefetch(self, checksum: u64) {
+  @filters.prefetch(bucket_of(checksum, @filters.size))
 }
 
 internal fn Signature.has_checksum(self, checksum: u64) -> Bool {
