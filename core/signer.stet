@@ -43,8 +43,7 @@ pub fn Signer.push(edit self, chunk: [u8]) -> List<u8> {
     if @partial_block.is_empty() {
       put_block(edit @output, rest[..missing], @hash)
     } else {
-      put_block(edit @output, @partial_block + rest[..missing], @hash)
-      @partial_block.clear()
+      put_block(edit @output, @partial_block.take() + rest[..missing], @hash)
     }
 
     rest = rest[missing..]
