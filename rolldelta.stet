@@ -6,6 +6,9 @@
 
 pub module
 
+// Signatures and deltas come from other parties, so every index and sum has to be proved safe.
+must only panic explicitly
+
 import ./core/differ
 import ./core/digest
 import ./core/patcher

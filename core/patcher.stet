@@ -20,8 +20,10 @@ pub type FetchSize = Size where it > 0
 
 pub const default_max_fetch: FetchSize = 1 << 16
 
+type LiteralSize = Size where it > 0
+
 // A count is of the bytes that are still to come.
-type State = magic | instruction | literal(Size) | digest(Size) | failed(PatchError)
+type State = magic | instruction | literal(LiteralSize) | digest(Size) | failed(PatchError)
 
 // Turns chunks of a delta into the new data. What it writes is provisional until `finish` succeeds.
 pub unique type Patcher<D: Digest> {
@@ -76,7 +78,11 @@ pub fn Patcher.finish(take self) fails PatchError {
 
 // The most bytes that `read_piece` can take at once.
 fn wanted_size(state: State) -> Int {
-  if state is :literal(left) | :digest(left) { max(left, 1) } else { 1 }
+  match state {
+    :literal(left) => left
+    :digest(left) if left > 0 => left
+    else => 1
+  }
 }
 
 // Takes in the delta's next bytes, and returns the state that follows them.

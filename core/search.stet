@@ -9,6 +9,17 @@ pub data Found { skipped: Size, number: Size? }
 // Finds the first window of `bytes` that's a full block. `weight` is the `checksum.first_weight` of
 // the block size, and `preferred` chooses among equal blocks.
 pub fn next_block<n>(signature: Signature<n>, bytes: [u8], weight: u64, preferred: Size) -> Found {
+  spec end = result.skipped + signature.block_size
+
+  // A window only counts as a block if it has that block's strong hash.
+  claim if result.number is some(number) {
+    end <= bytes.size
+      and number < signature.blocks.size
+      and signature.hash(bytes[result.skipped..end]) == signature.blocks[number].hash
+  } else {
+    result.skipped <= bytes.size < end
+  }
+
   size = signature.block_size
   var at = 0
   while at + size <= bytes.size {
@@ -36,6 +47,8 @@ const group_size = 64
 // the hot loop where data has changed.
 fn slide<n>(signature: Signature<n>, bytes: [u8], weight: u64) -> (Size, u64)? {
   require signature.block_size <= bytes.size
+
+  claim if result is some((at, _)) { at + signature.block_size <= bytes.size }
 
   size = signature.block_size
   var sum = checksum.of_window(bytes[..size])
@@ -67,6 +80,13 @@ fn slide<n>(signature: Signature<n>, bytes: [u8], weight: u64) -> (Size, u64)? {
 
 // Whether `bytes` end with the old data's short last block.
 pub fn ends_with_short_block<n>(signature: Signature<n>, bytes: [u8]) -> Bool {
+  spec short_size = signature.old_size % signature.block_size
+
+  claim if result {
+    short_size <= bytes.size
+      and signature.short_block?.hash == signature.hash(bytes[bytes.size - short_size..])
+  }
+
   block = signature.short_block else return false
   size = signature.old_size % signature.block_size
   if size > bytes.size { return false }

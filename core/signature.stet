@@ -22,6 +22,10 @@ pub type Signature<n> {
   bucket_starts: List<Size>,
   filters: List<u64>,
 } where filters.size > 0, bucket_starts.size == filters.size + 1
+  claim @blocks.size == @old_size / @block_size
+  claim every number in @order { number < @blocks.size }
+  claim every start in @bucket_starts { start <= @order.size }
+  claim every i in 1..@bucket_starts.size { @bucket_starts[i - 1] <= @bucket_starts[i] }
 
 // With two, about one window in 500 gets through a filter by chance.
 const blocks_per_bucket = 2
@@ -42,6 +46,9 @@ internal fn Signature.new(
   bucket_count = blocks.size / blocks_per_bucket + 1
   var filters = List.filled(bucket_count, u64(0)), bucket_starts = List<Size>()
   for position, number in order {
+    invariant every start in bucket_starts { start <= position }
+    invariant every i in 1..bucket_starts.size { bucket_starts[i - 1] <= bucket_starts[i] }
+
     checksum = blocks[number].checksum
     bucket = bucket_of(checksum, bucket_count)
     filters[bucket] |= filter_bits(checksum)
@@ -83,6 +90,8 @@ internal fn Signature.has_checksum(self, checksum: u64) -> Bool {
 // Returns the number of a full block that equals `wanted`. Among several, it picks the first from
 // `preferred` on, or else the first of all, so that a run of equal blocks is copied as one range.
 internal fn Signature.find_block(self, wanted: Block<n>, preferred: Size) -> Size? {
+  claim if result is some(number) { number < @blocks.size and @blocks[number] == wanted }
+
   @find_block_from(wanted, preferred) else @find_block_from(wanted, 0)
 }
 
@@ -98,6 +107,8 @@ fn Signature.find_block_from(self, wanted: Block<n>, first: Size) -> Size? {
 }
 
 fn Signature.bucket(self, checksum: u64) -> [Size] {
+  claim every number in result { number < @blocks.size }
+
   bucket = bucket_of(checksum, @filters.size)
   @order[@bucket_starts[bucket]..@bucket_starts[bucket + 1]]
 }

@@ -26,6 +26,7 @@ pub unique type SignatureReader<n> {
   block_size: BlockSize = 1,  // The header replaces this before it's used.
   blocks: List<Block<n>> = [],
 }
+  claim @partial_field.size <= if @state is :reading(field) { size_of<n>(field) } else { 0 }
 
 // `hash` has to be the function that the Signer had.
 pub fn SignatureReader.new(take hash: fn([u8]) -> [u8; n]) -> SignatureReader<n> {
@@ -77,6 +78,8 @@ fn size_of<n>(field: Field) -> Int {
 // Takes in one whole field, and returns the state that follows it.
 fn SignatureReader.read_field(edit self, field: Field, bytes: [u8]) -> State {
   require bytes.size == size_of<n>(field)
+
+  claim @partial_field == old @partial_field
 
   match field {
     :magic => if bytes == magic { :reading(:sizes) } else { :failed(:not_a_signature) }
