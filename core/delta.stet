@@ -35,6 +35,8 @@ pub fn put(edit out: List<u8>, instruction: Instruction) {
 
 // Reads the instruction that `bytes` start with.
 pub fn parse(bytes: [u8]) -> Parsed {
+  claim if result == :partial { bytes.size < max_instruction_size }
+
   tag = bytes.first() else return :partial
   if tag != copy_tag and tag != literal_tag and tag != digest_tag { return :invalid }
 

@@ -20,18 +20,24 @@ pub type FetchSize = Size where it > 0
 
 pub const default_max_fetch: FetchSize = 1 << 16
 
+type MagicPosition = Size where it < delta.magic.size
+type PartialInstruction = List<u8> where it.size < delta.max_instruction_size
 type LiteralSize = Size where it > 0
 
-// A count is of the bytes that are still to come.
-type State = magic | instruction | literal(LiteralSize) | digest(Size) | failed(PatchError)
+// The part of the delta that its next byte belongs to.
+type State =
+  | magic(matched: MagicPosition)
+  | instruction(start: PartialInstruction)
+  | literal(left: LiteralSize)
+  | digest(left: Size)
+  | failed(PatchError)
 
 // Turns chunks of a delta into the new data. What it writes is provisional until `finish` succeeds.
 pub unique type Patcher<D: Digest> {
   old_size: Size,
   max_fetch: FetchSize,
   digest: D,
-  state: State = :magic,
-  partial: List<u8> = [],  // What has come so far of the magic bytes or of an instruction.
+  state: State = :magic(0),
   sent_digest: List<u8> = [],
 }
 
@@ -55,6 +61,10 @@ pub fn Patcher.push<D: Digest, E>(
   fetch: fn(Size, Size) -> List<u8>? fails E,
   write: fn([u8]) fails E,
 ) fails PatchError | E {
+  // A failure can't be undone by a later call, so `finish` can't succeed after one.
+  claim fails == (@state is :failed(_))
+  claim if old @state is :failed(_) { fails }
+
   var rest = chunk
   while not rest.is_empty() and @state is not :failed(_) {
     // If `fetch` or `write` fails part of the way through, this is the state that's left.
@@ -69,9 +79,11 @@ pub fn Patcher.push<D: Digest, E>(
 
 // Ends the delta. It succeeds only if all that was written has the digest that the delta ends with.
 pub fn Patcher.finish(take self) fails PatchError {
+  claim succeeds == (@state == :digest(0) and @sent_digest == @digest.value())
+
   match @state {
     :digest(0) => if @sent_digest != @digest.value() { fail :digest_mismatch }
-    :magic | :instruction | :literal(_) | :digest(_) => fail :truncated
+    :magic(_) | :instruction(_) | :literal(_) | :digest(_) => fail :truncated
     :failed(error) => fail error
   }
 }
@@ -88,30 +100,24 @@ fn wanted_size(state: State) -> Int {
 // Takes in the delta's next bytes, and returns the state that follows them.
 fn Patcher.read_piece<D: Digest, E>(
   edit self,
-  state: State,
+  take state: State,
   piece: [u8],
   fetch: fn(Size, Size) -> List<u8>? fails E,
   write: fn([u8]) fails E,
 ) -> State fails E {
   require 1 <= piece.size <= wanted_size(state)
 
-  match state {
-    :magic => {
-      @partial.extend(piece)
-      if not delta.magic.starts_with(@partial) { return :failed(:not_a_delta) }
-      if @partial.size < delta.magic.size { return :magic }
-      @partial.clear()
-      :instruction
+  match take state {
+    :magic(matched) => {
+      if piece[0] != delta.magic[matched] { return :failed(:not_a_delta) }
+      if matched + 1 < delta.magic.size { :magic(matched + 1) } else { :instruction([]) }
     }
-    :instruction => {
-      @partial.extend(piece)
-      match delta.parse(@partial) {
-        :partial => :instruction
+    :instruction(start) => {
+      bytes = take start + piece
+      match delta.parse(bytes) {
+        :partial => :instruction(bytes)
         :invalid => :failed(:damaged)
-        :whole(instruction) => {
-          @partial.clear()
-          @start(instruction, fetch, write)
-        }
+        :whole(instruction) => @start(instruction, fetch, write)
       }
     }
     :literal(left) => {
@@ -139,13 +145,12 @@ fn Patcher.start<D: Digest, E>(
       var done = 0
       while done < size {
         piece_size = min(size - done, @max_fetch)
-        piece = fetch(offset + done, piece_size) else return :failed(:bad_fetch)
-        if piece.size != piece_size { return :failed(:bad_fetch) }
+        piece = @fetch_range(offset + done, piece_size, fetch) else return :failed(:bad_fetch)
         emit(piece, edit @digest, write)
         done += piece_size
       }
 
-      :instruction
+      :instruction([])
     }
     :literal(size) => in_literal(size)
 
@@ -159,7 +164,21 @@ fn Patcher.start<D: Digest, E>(
 }
 
 fn in_literal(left: Size) -> State {
-  if left == 0 { :instruction } else { :literal(left) }
+  if left == 0 { :instruction([]) } else { :literal(left) }
+}
+
+// Every fetch goes through here. Returns none unless `fetch` gives exactly `size` bytes.
+fn Patcher.fetch_range<D: Digest, E>(
+  self,
+  offset: Size,
+  size: Size,
+  fetch: fn(Size, Size) -> List<u8>? fails E,
+) -> List<u8>? fails E {
+  // No delta can ask for what's outside the old data, or for too much at once.
+  proved require offset + size <= @old_size, 1 <= size <= @max_fetch
+
+  bytes = try fetch(offset, size)
+  if bytes.size == size { bytes } else { none }
 }
 
 // All output goes through here, so the digest covers exactly what's written.
