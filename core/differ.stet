@@ -42,8 +42,12 @@ fn Differ.with_batch_size(
 
 // Takes the next chunk of new data, and returns the next bytes of the delta, if any are ready.
 pub fn Differ.push(edit self, chunk: [u8]) -> List<u8> {
+  claim terminates
+
   var rest = chunk
   while not rest.is_empty() {
+    decreases (rest.size, @batch.size)
+
     piece = rest.first_items(@batch_size - @batch.size)
     @batch.extend(piece)
     rest = rest[piece.size..]
@@ -55,6 +59,8 @@ pub fn Differ.push(edit self, chunk: [u8]) -> List<u8> {
 
 // Ends the new data, and returns the last bytes of the delta.
 pub fn Differ.finish(take self) -> List<u8> {
+  claim terminates
+
   @describe_batch()
   if search.ends_with_short_block(@signature, @batch) {
     short_size = @signature.old_size % @signature.block_size
@@ -70,6 +76,8 @@ pub fn Differ.finish(take self) -> List<u8> {
 
 // Moves the batch into the delta, apart from less than a block, which may be the start of a match.
 fn Differ.describe_batch(edit self) {
+  claim @batch.size < @signature.block_size
+
   size = @signature.block_size
   var done = 0
   while done + size <= @batch.size {

@@ -15,15 +15,17 @@ pub type Signature<n> {
 
   // The numbers of `blocks`, sorted by checksum, hash and number. A binary search stays quick even
   // if most blocks are alike, as on an empty disk or in a hostile signature.
-  order: List<Size>,
+  order: List<Int>,
 
   // Checksums are divided evenly into buckets. Each has a range of `order`, and a Bloom filter of
   // one word that rules out almost every window without reading that range.
   bucket_starts: List<Size>,
   filters: List<u64>,
-} where filters.size > 0, bucket_starts.size == filters.size + 1
+}
+  where filters.size > 0,
+    bucket_starts.size == filters.size + 1,
+    order.all(number => 0 <= number < blocks.size)
   claim @blocks.size == @old_size / @block_size
-  claim every number in @order { number < @blocks.size }
   claim every start in @bucket_starts { start <= @order.size }
   claim every i in 1..@bucket_starts.size { @bucket_starts[i - 1] <= @bucket_starts[i] }
 
@@ -40,8 +42,7 @@ internal fn Signature.new(
   require blocks.size == old_size.ceil_div(block_size)
 
   short_block = if old_size % block_size == 0 { none } else { blocks.pop() }
-  var order = List.filled_by(blocks.size, number => Size(number))
-  order.sort_by(number => (blocks[number].checksum, blocks[number].hash[..]))
+  order = blocks.sorted_indexes((a, b) => (a.checksum, a.hash[..]) < (b.checksum, b.hash[..]))
 
   bucket_count = blocks.size / blocks_per_bucket + 1
   var filters = List.filled(bucket_count, u64(0)), bucket_starts = List<Size>()
@@ -106,8 +107,8 @@ fn Signature.find_block_from(self, wanted: Block<n>, first: Size) -> Size? {
   if @blocks[number] == wanted { number } else { none }
 }
 
-fn Signature.bucket(self, checksum: u64) -> [Size] {
-  claim every number in result { number < @blocks.size }
+fn Signature.bucket(self, checksum: u64) -> [Int] {
+  claim result.all(number => 0 <= number < @blocks.size)
 
   bucket = bucket_of(checksum, @filters.size)
   @order[@bucket_starts[bucket]..@bucket_starts[bucket + 1]]

@@ -35,6 +35,8 @@ pub fn SignatureReader.new(take hash: fn([u8]) -> [u8; n]) -> SignatureReader<n>
 
 // Takes the next chunk of the signature. After a failure, every later call fails in the same way.
 pub fn SignatureReader.push(edit self, chunk: [u8]) fails SignatureError {
+  claim terminates
+
   var rest = chunk
   while not rest.is_empty() {
     :reading(field) = @state else {

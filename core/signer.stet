@@ -35,6 +35,8 @@ pub fn Signer.new(
 
 // Takes the next chunk of old data, and returns the next bytes of the signature, if any are ready.
 pub fn Signer.push(edit self, chunk: [u8]) -> List<u8> {
+  claim terminates
+
   @old_size = Size.of(@old_size + chunk.size) else panic("the old data is over 2^56 bytes")
 
   var rest = chunk
