@@ -10,3 +10,12 @@
 4. What I already have isn't sent again, even if it has moved, apart from less than a block at each edge of a change.
 5. However large my data is, memory holds only the signature and bounded buffers.
 6. No signature or delta that someone sends me can crash my program, or make it fetch outside my old data.
+
+## Other rules
+- The old data's short last block is only matched at the very end of the new data.
+- Among equal blocks, a copy takes the first that follows the previous copy, or else the first of all. Copies of neighboring ranges are joined, so unchanged data is one copy.
+- When a window has a block's checksum but not its hash, the search jumps an eighth of a block, so that a hostile signature can't stall it. That's the one exception to rule 4: a block that starts inside the jump is sent again.
+- A Differ only searches when its buffer is full or the data ends, so `push` often returns nothing, and a long literal is cut into several.
+- A signature that's cut off, malformed or from another hash function is refused. It has no checksum of its own: damage to a block's entry only makes the delta larger.
+- Bytes after the end of a signature or a delta are refused.
+- A SignatureReader or a Patcher that has failed fails on every later call. That includes a failure of the user's `fetch` or `write`, so retry inside those functions.
