@@ -67,6 +67,8 @@ pub fn Patcher.push<D: Digest, E>(
 
   var rest = chunk
   while not rest.is_empty() and @state is not :failed(_) {
+    decreases rest.size
+
     // If `fetch` or `write` fails part of the way through, this is the state that's left.
     state = replace(edit @state, :failed(:interrupted))
     piece = rest.first_items(wanted_size(state))
@@ -144,6 +146,8 @@ fn Patcher.start<D: Digest, E>(
       if offset + size > @old_size { return :failed(:outside_old_data) }
       var done = 0
       while done < size {
+        decreases size - done
+
         piece_size = min(size - done, @max_fetch)
         piece = @fetch_range(offset + done, piece_size, fetch) else return :failed(:bad_fetch)
         emit(piece, edit @digest, write)
