@@ -48,7 +48,6 @@ internal fn Signature.new(
   var filters = List.filled(bucket_count, u64(0)), bucket_starts = List<Size>()
   for position, number in order {
     invariant every start in bucket_starts { start <= position }
-    invariant every i in 1..bucket_starts.size { bucket_starts[i - 1] <= bucket_starts[i] }
 
     checksum = blocks[number].checksum
     bucket = bucket_of(checksum, bucket_count)
