@@ -115,3 +115,11 @@ test "chunks don't change a delta" (
   expect delta_of(base, cut(new, sizes), block_size, 7) == whole
   expect delta_of(base, new.chunks(1).list(), block_size, 7) == whole
 }
+
+test "a full batch is returned by the push that fills it, apart from a copy that may grow" {
+  var differ = Differ.with_batch_size(signature_of("abcdef", 3), Verbatim {}, 6)
+  expect differ.push("12345") == "RDD1".bytes
+  expect differ.push("6") == concat([[2, 4], "1234"])
+  expect differ.push("abc-") == concat([[2, 2], "56"])
+  expect differ.push("-----") == concat([[1, 0, 3], [2, 4], "----"])
+}

@@ -34,3 +34,8 @@ test "chunks don't change a signature" (bytes: [u8], sizes: [u8], block_size: Sm
   expect signature_of(cut(bytes, sizes), block_size) == whole
   expect signature_of(bytes.chunks(1).list(), block_size) == whole
 }
+
+test "a block's entry is returned by the push that completes the block" {
+  var signer = Signer.new(size_and_first, 3)
+  expect ["", "ab", "c", "defghij", "k"].map(chunk => signer.push(chunk).size) == [14, 0, 11, 22, 0]
+}

@@ -1,0 +1,88 @@
+// Each test passes far more data through a stream than the memory that it's allowed.
+import random
+import rolldelta { Differ, Digest, Patcher, SignatureReader, Signer }
+import sim
+import tasks
+
+const memory_limit = 1 << 20
+const chunk_size = 1 << 14
+const chunk_count = 512
+const total_size = chunk_size * chunk_count
+
+fn within_limit(work: fn() -> Int) -> Int {
+  tasks.isolated(limits: tasks.Limits { memory: memory_limit }, work)
+}
+
+// The hash and the digest do next to no work, to keep the tests quick.
+fn first_byte(bytes: [u8]) -> [u8; 32] { [bytes.first() else 0; 32] }
+
+type ByteCount { count: u64 = 0 }
+
+ByteCount is Digest {
+  fn add(edit self, bytes: [u8]) { @count += u64(bytes.size) }
+  fn value(self) -> List<u8> { @count.le_bytes().list() }
+}
+
+fn noise(seed: Int, size: Int) -> List<u8> {
+  var rng = random.new(seed)
+  rng.bytes(size)
+}
+
+test "the limit stops work that keeps all that it's given" {
+  sim.allow_panics(1)
+  expect within_limit(() => {
+    var kept = List<u8>()
+    for _ in 0..chunk_count { kept.extend([0; chunk_size]) }
+    kept.size
+  }) fails tasks.StopReport { .. }
+}
+
+test "a Signer keeps neither the data nor its signature" {
+  set_time_limit(120s)
+  signature_size = within_limit(() => {
+    var signer = Signer.new(first_byte, block_size: 40), size = 0
+    for _ in 0..chunk_count { size += signer.push([0; chunk_size]).size }
+    size + signer.finish().size
+  })
+
+  expect signature_size > total_size
+}
+
+test "a Differ keeps neither the data nor its delta" {
+  set_time_limit(120s)
+  base = noise(1, chunk_size)
+  (chunk, least_size) = each((base, chunk_count), (noise(2, chunk_size), total_size))
+  delta_size = within_limit(() => {
+    var reader = SignatureReader.new(first_byte)
+    reader.push(rolldelta.sign(base, first_byte))
+    var differ = Differ.new(reader.finish(), ByteCount {}), size = 0
+    for _ in 0..chunk_count { size += differ.push(chunk).size }
+    size + differ.finish().size
+  })
+
+  expect delta_size > least_size
+}
+
+test "a Patcher keeps neither a long copy nor a long literal" {
+  set_time_limit(120s)
+  size_as_varint: [u8] = [0x80, 0x80, 0x80, 4]
+  written = within_limit(() => {
+    var patcher = Patcher.new(total_size, ByteCount {}), size = 0
+    for step in 0..chunk_count + 2 {
+      chunk = if step == 0 {
+        concat(["RDD1", [1, 0], size_as_varint, [2], size_as_varint])
+      } else if step <= chunk_count {
+        List.filled(chunk_size, u8(0))
+      } else {
+        concat([[0, 8], u64(2 * total_size).le_bytes()])
+      }
+
+      patcher.push(chunk, (_, count) => List.filled(count, u8(0)), bytes => size += bytes.size)
+    }
+
+    patcher.finish()
+    size
+  })
+
+  expect written == 2 * total_size
+}
