@@ -1,5 +1,7 @@
 // Laws about several calls. This file has no "pub module" line, so users can't import it.
 import ./core/delta { Instruction }
+import ./core/digest { Digest }
+import ./core/patcher { Patcher }
 
 // An instruction is read as it was written, whatever follows it.
 pub fn instruction_reads_back(instruction: Instruction, later: [u8]) -> Bool {
@@ -9,4 +11,17 @@ pub fn instruction_reads_back(instruction: Instruction, later: [u8]) -> Bool {
   delta.put(edit bytes, instruction)
   bytes.extend(later)
   delta.parse(bytes) == :whole(instruction)
+}
+
+// A push ends if `fetch` and `write` do. `Patcher.push` can't claim this itself, since its callers'
+// functions may wait, as the demo's do for its files.
+pub fn patcher_push_ends<D: Digest, E>(
+  edit patcher: Patcher<D>,
+  chunk: [u8],
+  fetch: fn(Size, Size) -> List<u8>? fails E,
+  write: fn([u8]) fails E,
+) {
+  claim terminates
+
+  patcher.push(chunk, fetch, write)
 }

@@ -36,6 +36,8 @@ pub fn sign<n>(
   take hash: fn([u8]) -> [u8; n],
   block_size: BlockSize = signer.default_block_size,
 ) -> List<u8> {
+  claim terminates
+
   var signing = Signer.new(hash, block_size)
   start = signing.push(old_data)
   start + signing.finish()
@@ -48,6 +50,8 @@ pub fn diff<n, D: Digest>(
   take hash: fn([u8]) -> [u8; n],
   take new_digest: D,
 ) -> List<u8> fails SignatureError {
+  claim terminates
+
   var reader = SignatureReader.new(hash)
   reader.push(signature_bytes)
   var diffing = Differ.new(reader.finish(), new_digest)
@@ -59,6 +63,8 @@ pub fn diff<n, D: Digest>(
 // in memory, so give one from a stranger to a Patcher, whose `write` can stop it.
 pub fn patch<D: Digest>(old_data: [u8], delta: [u8], take new_digest: D) -> List<u8>
     fails PatchError {
+  claim terminates
+
   var patching = Patcher.new(old_data.size, new_digest), new_data = List<u8>()
   patching.push(
     delta,

@@ -81,6 +81,7 @@ pub fn Patcher.push<D: Digest, E>(
 
 // Ends the delta. It succeeds only if all that was written has the digest that the delta ends with.
 pub fn Patcher.finish(take self) fails PatchError {
+  claim terminates
   claim succeeds == (@state == :digest(0) and @sent_digest == @digest.value())
 
   match @state {

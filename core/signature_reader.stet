@@ -57,6 +57,8 @@ pub fn SignatureReader.push(edit self, chunk: [u8]) fails SignatureError {
 
 // Ends the input, and indexes the blocks.
 pub fn SignatureReader.finish(take self) -> Signature<n> fails SignatureError {
+  claim terminates
+
   match @state {
     :reading(_) => fail :truncated
     :failed(error) => fail error

@@ -57,6 +57,8 @@ pub fn Signer.push(edit self, chunk: [u8]) -> List<u8> {
 
 // Ends the old data, and returns the last bytes of the signature.
 pub fn Signer.finish(take self) -> List<u8> {
+  claim terminates
+
   var output = take @output
   if not @partial_block.is_empty() { put_block(edit output, @partial_block, @hash) }
   output.push(end_tag)
