@@ -20,6 +20,7 @@ pub unique type Differ<n, D: Digest> {
   // The block after the last one that was copied.
   next_number: Size = 0,
 } where batch.size <= batch_size, signature.block_size <= batch_size
+  claim @weight == checksum.weight_of(@signature.block_size)
 
 // `digest` shouldn't have had any bytes yet.
 pub fn Differ.new(take signature: Signature<n>, take digest: D) -> Differ<n, D> {
