@@ -2,6 +2,28 @@
 import ./core/delta { Instruction }
 import ./core/digest { Digest }
 import ./core/patcher { Patcher }
+import ./core/signature_format
+import ./core/signer { BlockSize, Signer }
+
+spec fn joined(chunks: [List<u8>]) -> [u8] { chunks.flat_map(chunk => chunk) }
+
+// However the old data is cut, its signature is the one that `sign` claims to return.
+pub fn sign_in_chunks<n>(
+  chunks: [List<u8>],
+  take hash: fn([u8]) -> [u8; n],
+  block_size: BlockSize,
+) -> List<u8> {
+  claim result == signature_format.of(hash, block_size, joined(chunks))
+
+  var signer = Signer.new(hash, block_size), output = List<u8>()
+  for done, chunk in chunks {
+    invariant signer.pushed == joined(chunks[..done]) and signer.returned == output
+
+    output += signer.push(chunk)
+  }
+
+  output + signer.finish()
+}
 
 // An instruction is read as it was written, whatever follows it.
 pub fn instruction_reads_back(instruction: Instruction, later: [u8]) -> Bool {

@@ -13,6 +13,7 @@ import ./core/differ
 import ./core/digest
 import ./core/patcher
 import ./core/signature
+import ./core/signature_format
 import ./core/signature_reader
 import ./core/signer
 
@@ -37,6 +38,7 @@ pub fn sign<n>(
   block_size: BlockSize = signer.default_block_size,
 ) -> List<u8> {
   claim terminates
+  claim result == signature_format.of(hash, block_size, old_data)
 
   var signing = Signer.new(hash, block_size)
   start = signing.push(old_data)

@@ -1,5 +1,6 @@
 // Summarizes old data as a signature. README.md gives the format.
 import ./checksum
+import ./signature_format as format
 
 // The upper limit is part of the format. It bounds the buffer that someone else's signature can
 // make a Differ fill.
@@ -19,7 +20,22 @@ pub unique type Signer<n> {
   partial_block: List<u8> = [],
   old_size: Size = 0,
   output: List<u8>,
+
+  // All that `push` has taken, and all that it has returned.
+  pub readonly pushed: ProofOnly<List<u8>> = proof_only([]),
+  pub readonly returned: ProofOnly<List<u8>> = proof_only([]),
 } where partial_block.size < block_size
+  // Between calls, it holds no more of the signature than its header.
+  claim @output.size <= 12 + n
+
+  claim @old_size == @pushed.size
+  claim @partial_block == @pushed[@pushed.size - @pushed.size % @block_size..]
+  claim @returned + @output
+    == signed_so_far(@hash, @block_size, @pushed[..@pushed.size - @partial_block.size])
+
+spec fn signed_so_far<n>(hash: fn([u8]) -> [u8; n], block_size: BlockSize, bytes: [u8]) -> [u8] {
+  format.header(hash, block_size) + format.entries(format.blocks_of(hash, block_size, bytes))
+}
 
 // Smaller blocks make smaller deltas and a larger signature.
 pub fn Signer.new(
@@ -36,12 +52,22 @@ pub fn Signer.new(
 // Takes the next chunk of old data, and returns the next bytes of the signature, if any are ready.
 pub fn Signer.push(edit self, chunk: [u8]) -> List<u8> {
   claim terminates
+  claim @pushed == old @pushed + chunk, @returned == old @returned + result
 
   @old_size = Size.of(@old_size + chunk.size) else panic("the old data is over 2^56 bytes")
 
+  spec var done = @pushed[..@pushed.size - @partial_block.size]
+  @pushed = proof_only(@pushed + chunk)
+
   var rest = chunk
   while @partial_block.size + rest.size >= @block_size {
+    invariant done + @partial_block + rest == @pushed and done.size % @block_size == 0
+    invariant @returned + @output == signed_so_far(@hash, @block_size, done)
+
     missing = @block_size - @partial_block.size
+    spec block = @partial_block + rest[..missing]
+    proof format.one_more_block(@hash, @block_size, done, block)
+    spec done += block
     if @partial_block.is_empty() {
       put_block(edit @output, rest[..missing], @hash)
     } else {
@@ -52,12 +78,22 @@ pub fn Signer.push(edit self, chunk: [u8]) -> List<u8> {
   }
 
   @partial_block.extend(rest)
+  @returned = proof_only(@returned + @output)
   @output.take()
 }
 
 // Ends the old data, and returns the last bytes of the signature.
 pub fn Signer.finish(take self) -> List<u8> {
   claim terminates
+
+  // The signature is a function of the data, so it can't depend on the chunks.
+  claim @returned + result == format.of(@hash, @block_size, @pushed)
+
+  spec done = @pushed[..@pushed.size - @partial_block.size]
+  prove done + @partial_block == @pushed
+  proof if not @partial_block.is_empty() {
+    format.one_more_block(@hash, @block_size, done, @partial_block)
+  }
 
   var output = take @output
   if not @partial_block.is_empty() { put_block(edit output, @partial_block, @hash) }
@@ -67,6 +103,9 @@ pub fn Signer.finish(take self) -> List<u8> {
 }
 
 fn put_block<n>(edit output: List<u8>, block: [u8], hash: fn([u8]) -> [u8; n]) {
+  proved require block.size <= 1 << 24
+  claim output == old output + format.entry(format.block_of(hash, block))
+
   output.push(block_tag)
   output.put_le64(checksum.of_window(block))
   output.extend(hash(block))
