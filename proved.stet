@@ -2,7 +2,9 @@
 import ./core/delta { Instruction }
 import ./core/digest { Digest }
 import ./core/patcher { Patcher }
+import ./core/signature { Signature }
 import ./core/signature_format
+import ./core/signature_reader { SignatureError, SignatureReader }
 import ./core/signer { BlockSize, Signer }
 
 spec fn joined(chunks: [List<u8>]) -> [u8] { chunks.flat_map(chunk => chunk) }
@@ -23,6 +25,25 @@ pub fn sign_in_chunks<n>(
   }
 
   output + signer.finish()
+}
+
+// However a signature is cut, it's read with the same contents, or refused for the same reason.
+pub fn read_in_chunks<n>(chunks: [List<u8>], take hash: fn([u8]) -> [u8; n]) -> Signature<n>
+    fails SignatureError {
+  spec outcome = signature_format.read(old hash, joined(chunks))
+  claim if succeeds { outcome == signature_reader.contents(result) }
+  claim if fails error { outcome == :refused(error) }
+
+  var reader = SignatureReader.new(hash)
+  for done, chunk in chunks {
+    invariant reader.pushed == joined(chunks[..done])
+
+    spec later = signature_reader.Later { bytes: joined(chunks[done + 1..]) }
+    prove joined(chunks) == reader.pushed + chunk + later.bytes
+    reader.push(chunk)
+  }
+
+  reader.finish()
 }
 
 // An instruction is read as it was written, whatever follows it.

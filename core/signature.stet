@@ -28,6 +28,7 @@ pub type Signature<n> {
     bucket_starts.size == filters.size + 1,
     order.all(number => 0 <= number < blocks.size)
   claim @blocks.size == @old_size / @block_size
+  claim (@short_block is none) == (@old_size % @block_size == 0)
   claim every start in @bucket_starts { start <= @order.size }
   claim every i in 1..@bucket_starts.size { @bucket_starts[i - 1] <= @bucket_starts[i] }
 
@@ -64,6 +65,11 @@ pub spec fn any_has_checksum<n>(blocks: [Block<n>], checksum: u64) -> Bool {
   any block in blocks { block.checksum == checksum }
 }
 
+// Every block of the old data, including a short one at its end.
+internal spec fn Signature.all_blocks(self) -> [Block<n>] {
+  if @short_block is some(short) { @blocks + [short] } else { @blocks }
+}
+
 // With two, about one window in 500 gets through a filter by chance.
 const blocks_per_bucket = 2
 
@@ -77,8 +83,7 @@ internal fn Signature.new(
   require blocks.size == old_size.ceil_div(block_size)
 
   claim identical(result.hash, hash), result.block_size == block_size, result.old_size == old_size
-  claim result.blocks == blocks[..old_size / block_size]
-  claim result.short_block == blocks.get(old_size / block_size)
+  claim result.all_blocks() == blocks
 
   short_block = if old_size % block_size == 0 { none } else { blocks.pop() }
   order = blocks.sorted_indexes((a, b) => (a.checksum, a.hash[..]) < (b.checksum, b.hash[..]))

@@ -1,6 +1,7 @@
 // The signature format for claims, written from README.md and not from the code.
 import ./checksum
 import ./signature { Block }
+import ./signature_reader { SignatureError }
 import ./signer { BlockSize }
 
 // The whole signature of `old_data`.
@@ -35,6 +36,74 @@ pub spec fn block_of<n>(hash: fn([u8]) -> [u8; n], bytes: [u8]) -> Block<n> {
   require bytes.size <= 1 << 24
 
   Block { checksum: checksum.of(bytes), hash: hash(bytes) }
+}
+
+pub spec type Outcome<n> =
+  | accepted(block_size: Int, old_size: Int, blocks: List<Block<n>>)
+  | refused(SignatureError)
+
+// What any bytes mean as a signature.
+pub spec fn read<n>(hash: fn([u8]) -> [u8; n], bytes: [u8]) -> Outcome<n> {
+  if bytes.size < 4 { return :refused(:truncated) }
+  if bytes[..4] != "RDS1".bytes { return :refused(:not_a_signature) }
+  read_sizes(hash, bytes[4..])
+}
+
+pub spec fn read_sizes<n>(hash: fn([u8]) -> [u8; n], bytes: [u8]) -> Outcome<n> {
+  if bytes.size < 8 { return :refused(:truncated) }
+  block_size = Int(bytes.load_le32(0))
+  if block_size < 1 or block_size > 1 << 24 { return :refused(:damaged) }
+  if bytes.load_le32(4) != n { return :refused(:other_hash) }
+  read_hash(hash, block_size, bytes[8..])
+}
+
+pub spec fn read_hash<n>(
+  hash: fn([u8]) -> [u8; n],
+  block_size: BlockSize,
+  bytes: [u8],
+) -> Outcome<n> {
+  if bytes.size < n { return :refused(:truncated) }
+  if bytes[..n] != hash("RDS1") { return :refused(:other_hash) }
+  read_blocks<n>(block_size, [], bytes[n..])
+}
+
+// `bytes` follow the entries of `blocks`.
+pub spec fn read_blocks<n>(block_size: BlockSize, blocks: [Block<n>], bytes: [u8]) -> Outcome<n> {
+  decreases bytes.size
+
+  tag = bytes.first() else return :refused(:truncated)
+  if tag > 1 { return :refused(:damaged) }
+  if tag == 1 {
+    if bytes.size < 9 + n { return :refused(:truncated) }
+    return read_blocks(block_size, blocks + [block_in<n>(bytes[1..9 + n])], bytes[9 + n..])
+  }
+
+  if bytes.size < 9 { return :refused(:truncated) }
+  read_end(block_size, blocks, Int(bytes.load_le64(1)), bytes[9..])
+}
+
+pub spec fn block_in<n>(bytes: [u8]) -> Block<n> {
+  require bytes.size == 8 + n
+  claim result.checksum == bytes.load_le64(0), result.hash == bytes[8..]
+
+  var hash = [u8(0); n]
+  hash.copy_from(bytes[8..])
+  Block { checksum: bytes.load_le64(0), hash }
+}
+
+pub spec fn read_end<n>(
+  block_size: BlockSize,
+  blocks: [Block<n>],
+  old_size: Int,
+  extra: [u8],
+) -> Outcome<n> {
+  if extra.is_empty()
+      and 0 <= old_size <= 1 << 56
+      and blocks.size == old_size.ceil_div(block_size) {
+    :accepted(block_size, old_size, blocks)
+  } else {
+    :refused(:damaged)
+  }
 }
 
 // Data that ends at a block's edge has the same blocks whatever follows it.

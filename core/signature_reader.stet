@@ -1,5 +1,8 @@
 // Reads the bytes that a Signer wrote. They may come from a peer that isn't trusted.
+part proofs/signature_reader
+
 import ./signature { Block, Signature }
+import ./signature_format as format { Outcome }
 import ./signer { BlockSize, magic }
 
 pub table SignatureError | message: Str {
@@ -18,6 +21,9 @@ type Field = magic | sizes | hash_of_magic | tag | block | old_size
 
 type State = reading(Field) | complete(old_size: Size) | failed(SignatureError)
 
+// Any bytes that may still be pushed. A plain List would limit their number.
+pub spec data Later { bytes: List<u8> }
+
 // Builds a Signature from chunks of its bytes. The strong hash gives `n` bytes.
 pub unique type SignatureReader<n> {
   hash: fn([u8]) -> [u8; n],
@@ -25,8 +31,14 @@ pub unique type SignatureReader<n> {
   partial_field: List<u8> = [],
   block_size: BlockSize = 1,  // The header replaces this before it's used.
   blocks: List<Block<n>> = [],
+
+  // All that `push` has taken.
+  pub readonly pushed: ProofOnly<List<u8>> = proof_only([]),
 }
-  claim @partial_field.size <= if @state is :reading(field) { size_of<n>(field) } else { 0 }
+  claim @partial_field.is_empty()
+    or (@state is :reading(field) and @partial_field.size < size_of<n>(field))
+  claim @blocks.is_empty() or not is_in_header(@state)
+  claim is_in_step(@hash, @pushed, @state, @block_size, @blocks, @partial_field)
 
 // `hash` has to be the function that the Signer had.
 pub fn SignatureReader.new(take hash: fn([u8]) -> [u8; n]) -> SignatureReader<n> {
@@ -36,19 +48,40 @@ pub fn SignatureReader.new(take hash: fn([u8]) -> [u8; n]) -> SignatureReader<n>
 // Takes the next chunk of the signature. After a failure, every later call fails in the same way.
 pub fn SignatureReader.push(edit self, chunk: [u8]) fails SignatureError {
   claim terminates
+  claim @pushed == old @pushed + chunk
+
+  // It only fails early if no later bytes could change the outcome.
+  claim if fails error {
+    every later: Later { format.read(@hash, @pushed + later.bytes) == :refused(error) }
+  }
+
+  @pushed = proof_only(@pushed + chunk)
+  prove every later: Later {
+    format.read(@hash, @pushed + later.bytes)
+      == resumed(@hash, @state, @block_size, @blocks, @partial_field + chunk + later.bytes)
+  } by {
+    goes_on(@hash, old @pushed, @state, @block_size, @blocks, @partial_field, Later {
+      bytes: chunk + later.bytes,
+    })
+  }
 
   var rest = chunk
   while not rest.is_empty() {
+    invariant @blocks.is_empty() or not is_in_header(@state)
+    invariant is_in_step(@hash, @pushed, @state, @block_size, @blocks, @partial_field + rest)
+
     :reading(field) = @state else {
       if @state is :complete(_) { @state = :failed(:damaged) }
       break
     }
 
+    spec unread = @partial_field + rest
     piece = rest.first_items(size_of<n>(field) - @partial_field.size)
     @partial_field.extend(piece)
     rest = rest[piece.size..]
+    prove @partial_field + rest == unread
     if @partial_field.size == size_of<n>(field) {
-      @state = @read_field(field, @partial_field.take())
+      @state = read_field(field, @partial_field.take(), @hash, edit @block_size, edit @blocks)
     }
   }
 
@@ -59,6 +92,13 @@ pub fn SignatureReader.push(edit self, chunk: [u8]) fails SignatureError {
 pub fn SignatureReader.finish(take self) -> Signature<n> fails SignatureError {
   claim terminates
 
+  // The outcome is a function of the bytes, so it can't depend on the chunks.
+  claim if fails error { format.read(@hash, @pushed) == :refused(error) }
+  claim if succeeds {
+    format.read(@hash, @pushed) == contents(result) and identical(result.hash, @hash)
+  }
+
+  proof goes_on(@hash, @pushed, @state, @block_size, @blocks, @partial_field, Later { bytes: [] })
   match @state {
     :reading(_) => fail :truncated
     :failed(error) => fail error
@@ -67,6 +107,10 @@ pub fn SignatureReader.finish(take self) -> Signature<n> fails SignatureError {
       Signature.new(take @hash, @block_size, old_size, take @blocks)
     }
   }
+}
+
+pub spec fn contents<n>(signature: Signature<n>) -> Outcome<n> {
+  :accepted(signature.block_size, signature.old_size, signature.all_blocks())
 }
 
 fn size_of<n>(field: Field) -> Int {
@@ -80,27 +124,38 @@ fn size_of<n>(field: Field) -> Int {
 }
 
 // Takes in one whole field, and returns the state that follows it.
-fn SignatureReader.read_field(edit self, field: Field, bytes: [u8]) -> State {
+fn read_field<n>(
+  field: Field,
+  bytes: [u8],
+  hash: fn([u8]) -> [u8; n],
+  edit block_size: BlockSize,
+  edit blocks: List<Block<n>>,
+) -> State {
   require bytes.size == size_of<n>(field)
+  proved require blocks.is_empty() or not is_in_header(:reading(field))
 
-  claim @partial_field == old @partial_field
+  claim blocks.is_empty() or not is_in_header(result)
+  claim every later: Later {
+    resumed(hash, :reading(field), old block_size, old blocks, bytes + later.bytes)
+      == resumed(hash, result, block_size, blocks, later.bytes)
+  }
 
   match field {
     :magic => if bytes == magic { :reading(:sizes) } else { :failed(:not_a_signature) }
     :sizes => {
-      @block_size = BlockSize.of(bytes.load_le32(0)) else return :failed(:damaged)
+      block_size = BlockSize.of(bytes.load_le32(0)) else return :failed(:damaged)
       if bytes.load_le32(4) == n { :reading(:hash_of_magic) } else { :failed(:other_hash) }
     }
-    :hash_of_magic => if bytes == @hash(magic)[..] { :reading(:tag) } else { :failed(:other_hash) }
+    :hash_of_magic => if bytes == hash(magic)[..] { :reading(:tag) } else { :failed(:other_hash) }
     :tag => match bytes[0] {
       signer.block_tag => :reading(:block)
       signer.end_tag => :reading(:old_size)
       else => :failed(:damaged)
     }
     :block => {
-      var hash = [u8(0); n]
-      hash.copy_from(bytes[8..])
-      @blocks.push(Block { checksum: bytes.load_le64(0), hash })
+      var block_hash = [u8(0); n]
+      block_hash.copy_from(bytes[8..])
+      blocks.push(Block { checksum: bytes.load_le64(0), hash: block_hash })
       :reading(:tag)
     }
     :old_size => :complete(Size.of(bytes.load_le64(0)) else return :failed(:damaged))
