@@ -1,4 +1,6 @@
 // The signature format for claims, written from README.md and not from the code.
+part proofs/signature_format
+
 import ./checksum
 import ./signature { Block }
 import ./signature_reader { SignatureError }
@@ -106,21 +108,15 @@ pub spec fn read_end<n>(
   }
 }
 
-// Data that ends at a block's edge has the same blocks whatever follows it.
-pub proof fn one_more_block<n>(
-  hash: fn([u8]) -> [u8; n],
-  block_size: BlockSize,
-  start: [u8],
-  block: [u8],
-) {
-  require start.size % block_size == 0, 1 <= block.size <= block_size
-  decreases start.size
-  claim blocks_of(hash, block_size, start + block)
-    == blocks_of(hash, block_size, start) + [block_of(hash, block)]
+// A signature is accepted, with the blocks and the sizes that were signed.
+pub proof fn reads_back<n>(hash: fn([u8]) -> [u8; n], block_size: BlockSize, old_data: [u8]) {
+  require old_data.size <= 1 << 56
+  claim read(hash, of(hash, block_size, old_data))
+    == :accepted(block_size, old_data.size, blocks_of(hash, block_size, old_data))
 
-  if not start.is_empty() {
-    one_more_block(hash, block_size, start[block_size..], block)
-    prove (start + block)[block_size..] == start[block_size..] + block
-    prove (start + block)[..block_size] == start[..block_size]
-  }
+  blocks = blocks_of(hash, block_size, old_data)
+  header_reads_back(hash, block_size, entries(blocks) + ending(old_data.size))
+  entries_read_back<n>(block_size, blocks, ending(old_data.size))
+  counts_blocks(hash, block_size, old_data)
+  prove ending(old_data.size).load_le64(1) == old_data.size
 }
