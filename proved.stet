@@ -1,6 +1,6 @@
 // Laws about several calls. This file has no "pub module" line, so users can't import it.
 import ./core/delta { Instruction }
-import ./core/digest { Digest }
+import ./core/digest { Digest, Later }
 import ./core/patcher { Patcher }
 import ./core/signature { Signature }
 import ./core/signature_format
@@ -38,7 +38,7 @@ pub fn read_in_chunks<n>(chunks: [List<u8>], take hash: fn([u8]) -> [u8; n]) -> 
   for done, chunk in chunks {
     invariant reader.pushed == joined(chunks[..done])
 
-    spec later = signature_reader.Later { bytes: joined(chunks[done + 1..]) }
+    spec later = Later { bytes: joined(chunks[done + 1..]) }
     prove joined(chunks) == reader.pushed + chunk + later.bytes
     reader.push(chunk)
   }

@@ -66,6 +66,9 @@ pub fn diff<n, D: Digest>(
 pub fn patch<D: Digest>(old_data: [u8], delta: [u8], take new_digest: D) -> List<u8>
     fails PatchError {
   claim terminates
+  claim if succeeds and new_digest.value_after(result) is some(value) {
+    value.size <= delta.size and delta[delta.size - value.size..] == value
+  }
 
   var patching = Patcher.new(old_data.size, new_digest), new_data = List<u8>()
   patching.push(
@@ -74,6 +77,9 @@ pub fn patch<D: Digest>(old_data: [u8], delta: [u8], take new_digest: D) -> List
     bytes => new_data.extend(bytes),
   )
 
+  prove identical(patching.first_digest, old new_digest)
+  prove patching.pushed == delta
+  prove new_data == patching.written
   patching.finish()
   new_data
 }

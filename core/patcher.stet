@@ -1,6 +1,6 @@
 // Rebuilds new data from a delta, which may come from a peer that isn't trusted.
 import ./delta { Instruction }
-import ./digest { Digest }
+import ./digest { Digest, has_added }
 
 pub table PatchError | message: Str {
   not_a_delta        | "this isn't a rolldelta delta"
@@ -39,6 +39,26 @@ pub unique type Patcher<D: Digest> {
   digest: D,
   state: State = :magic(0),
   sent_digest: List<u8> = [],
+
+  // The digest as it was given, all that `push` has taken, and all that it has passed to `write`.
+  pub readonly first_digest: ProofOnly<D>,
+  pub readonly pushed: ProofOnly<List<u8>> = proof_only([]),
+  pub readonly written: ProofOnly<List<u8>> = proof_only([]),
+}
+  claim has_added(@digest, @first_digest, @written)
+  claim holds_sent_digest(@state, @pushed, @sent_digest)
+
+// What's kept of the delta's digest is the delta's last bytes.
+spec fn holds_sent_digest(state: State, pushed: [u8], sent_digest: [u8]) -> Bool {
+  match state {
+    :digest(_) => ends_with(pushed, sent_digest)
+    :failed(_) => true
+    :magic(_) | :instruction(_) | :literal(_) => sent_digest.is_empty()
+  }
+}
+
+spec fn ends_with(bytes: [u8], end: [u8]) -> Bool {
+  end.size <= bytes.size and bytes[bytes.size - end.size..] == end
 }
 
 // `digest` has to start as the Differ's did. A long copy is fetched `max_fetch` bytes at a time.
@@ -47,7 +67,7 @@ pub fn Patcher.new(
   take digest: D,
   max_fetch: FetchSize = default_max_fetch,
 ) -> Patcher<D> {
-  Patcher { old_size, max_fetch, digest }
+  Patcher { old_size, max_fetch, first_digest: proof_only(digest), digest }
 }
 
 // Takes the next chunk of the delta, and passes the new data that it describes to `write`, in
@@ -64,10 +84,13 @@ pub fn Patcher.push<D: Digest, E>(
   // A failure can't be undone by a later call, so `finish` can't succeed after one.
   claim fails == (@state is :failed(_))
   claim if old @state is :failed(_) { fails }
+  claim if succeeds { @pushed == old @pushed + chunk }
 
   var rest = chunk
   while not rest.is_empty() and @state is not :failed(_) {
     decreases rest.size
+    invariant @pushed + rest == old @pushed + chunk
+    invariant if old @state is :failed(_) { @state is :failed(_) }
 
     // If `fetch` or `write` fails part of the way through, this is the state that's left.
     state = replace(edit @state, :failed(:interrupted))
@@ -83,6 +106,13 @@ pub fn Patcher.push<D: Digest, E>(
 pub fn Patcher.finish(take self) fails PatchError {
   claim terminates
   claim succeeds == (@state == :digest(0) and @sent_digest == @digest.value())
+
+  // That's the digest of exactly what was written, and the delta's last bytes are that digest.
+  claim if succeeds and @first_digest.value_after(@written) is some(value) {
+    ends_with(@pushed, value)
+  }
+
+  proof digest.adds_up(@digest, @first_digest, @written, [])
 
   match @state {
     :digest(0) => if @sent_digest != @digest.value() { fail :digest_mismatch }
@@ -109,7 +139,12 @@ fn Patcher.read_piece<D: Digest, E>(
   write: fn([u8]) fails E,
 ) -> State fails E {
   require 1 <= piece.size <= wanted_size(state)
+  proved require @state == :failed(:interrupted), holds_sent_digest(state, @pushed, @sent_digest)
 
+  claim @state == old @state, @pushed == old @pushed + piece
+  claim if succeeds { holds_sent_digest(result, @pushed, @sent_digest) }
+
+  @pushed = proof_only(@pushed + piece)
   match take state {
     :magic(matched) => {
       if piece[0] != delta.magic[matched] { return :failed(:not_a_delta) }
@@ -124,7 +159,7 @@ fn Patcher.read_piece<D: Digest, E>(
       }
     }
     :literal(left) => {
-      emit(piece, edit @digest, write)
+      @emit(piece, write)
       in_literal(left - piece.size)
     }
     :digest(0) => :failed(:damaged)  // Nothing may follow the digest.
@@ -151,7 +186,7 @@ fn Patcher.start<D: Digest, E>(
 
         piece_size = min(size - done, @max_fetch)
         piece = @fetch_range(offset + done, piece_size, fetch) else return :failed(:bad_fetch)
-        emit(piece, edit @digest, write)
+        @emit(piece, write)
         done += piece_size
       }
 
@@ -187,7 +222,9 @@ fn Patcher.fetch_range<D: Digest, E>(
 }
 
 // All output goes through here, so the digest covers exactly what's written.
-fn emit<D: Digest, E>(bytes: [u8], edit digest: D, write: fn([u8]) fails E) fails E {
-  digest.add(bytes)
+fn Patcher.emit<D: Digest, E>(edit self, bytes: [u8], write: fn([u8]) fails E) fails E {
+  @digest.add(bytes)
+  proof digest.adds_more(@digest, old @digest, @first_digest, @written, bytes)
+  @written = proof_only(@written + bytes)
   write(bytes)
 }

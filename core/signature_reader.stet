@@ -1,6 +1,7 @@
 // Reads the bytes that a Signer wrote. They may come from a peer that isn't trusted.
 part proofs/signature_reader
 
+import ./digest { Later }
 import ./signature { Block, Signature }
 import ./signature_format as format { Outcome }
 import ./signer { BlockSize, magic }
@@ -20,9 +21,6 @@ SignatureError is Shown {
 type Field = magic | sizes | hash_of_magic | tag | block | old_size
 
 type State = reading(Field) | complete(old_size: Size) | failed(SignatureError)
-
-// Any bytes that may still be pushed. A plain List would limit their number.
-pub spec data Later { bytes: List<u8> }
 
 // Builds a Signature from chunks of its bytes. The strong hash gives `n` bytes.
 pub unique type SignatureReader<n> {
