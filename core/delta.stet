@@ -1,5 +1,6 @@
 // The delta format: the magic bytes, and then instructions. README.md lays it out.
 import leb128
+import ./delta_format as format
 
 pub const magic: [u8] = "RDD1"
 
@@ -16,6 +17,8 @@ const literal_tag: u8 = 2
 pub const max_instruction_size = 1 + 2 * leb128.max_size
 
 pub fn put(edit out: List<u8>, instruction: Instruction) {
+  claim out == old out + format.encoding(instruction)
+
   match instruction {
     :copy_old(offset, size) => {
       out.push(copy_tag)
@@ -36,6 +39,7 @@ pub fn put(edit out: List<u8>, instruction: Instruction) {
 // Reads the instruction that `bytes` start with.
 pub fn parse(bytes: [u8]) -> Parsed {
   claim if result == :partial { bytes.size < max_instruction_size }
+  claim result == format.parsed(bytes)
 
   tag = bytes.first() else return :partial
   if tag != copy_tag and tag != literal_tag and tag != digest_tag { return :invalid }
