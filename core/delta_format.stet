@@ -3,6 +3,58 @@ part proofs/delta_format
 
 import leb128
 import ./delta { Instruction, Parsed }
+import ./patcher { PatchError }
+
+// What a delta describes, as far as it can be read.
+pub spec data Decoded { written: List<u8>, ending: Ending }
+
+// `rest` is all that follows the digest's instruction.
+pub spec type Ending = digest(size: Int, rest: List<u8>) | refused(PatchError)
+
+// What any bytes mean as a delta against `base`.
+pub spec fn decode(base: [u8], bytes: [u8]) -> Decoded {
+  if not bytes[..min(4, bytes.size)].is_prefix_of("RDD1".bytes) { return refused([], :not_a_delta) }
+  if bytes.size < 4 { refused([], :truncated) } else { run(base, [], bytes[4..]) }
+}
+
+// Why the delta has to be refused, if `digest` is the digest of what was written.
+pub spec fn Decoded.error(self, digest: [u8]) -> PatchError? {
+  match @ending {
+    :refused(error) => error
+    :digest(size, _) if size != digest.size => :digest_mismatch
+    :digest(size, rest) if rest.size < size => :truncated
+    :digest(size, rest) if rest.size > size => :damaged
+    :digest(_, rest) => if rest == digest { none } else { :digest_mismatch }
+  }
+}
+
+// Goes on from the start of an instruction.
+pub spec fn run(base: [u8], written: [u8], bytes: [u8]) -> Decoded {
+  decreases 2 * bytes.size
+
+  match parsed(bytes) {
+    :partial => refused(written, :truncated)
+    :invalid => refused(written, :damaged)
+    :whole(instruction) => perform(base, written, instruction, bytes[parsed_size(bytes)..])
+  }
+}
+
+// Goes on from the end of an instruction.
+pub spec fn perform(base: [u8], written: [u8], instruction: Instruction, rest: [u8]) -> Decoded {
+  decreases 2 * rest.size + 1
+
+  match instruction {
+    :copy_old(offset, size) if offset + size > base.size => refused(written, :outside_old_data)
+    :copy_old(offset, size) => run(base, written + base[offset..offset + size], rest)
+    :literal(size) if size > rest.size => refused(written + rest, :truncated)
+    :literal(size) => run(base, written + rest[..size], rest[size..])
+    :digest(size) => Decoded { written, ending: :digest(size, rest) }
+  }
+}
+
+pub spec fn refused(written: [u8], error: PatchError) -> Decoded {
+  Decoded { written, ending: :refused(error) }
+}
 
 // The instruction that `bytes` start with.
 pub spec fn parsed(bytes: [u8]) -> Parsed {

@@ -1,5 +1,8 @@
 // Rebuilds new data from a delta, which may come from a peer that isn't trusted.
+part proofs/patcher
+
 import ./delta { Instruction }
+import ./delta_format as format { Decoded }
 import ./digest { Digest, has_added }
 
 pub table PatchError | message: Str {
@@ -32,6 +35,8 @@ type State =
   | digest(left: Size)
   | failed(PatchError)
 
+spec data Fetched { offset: Int, bytes: List<u8> }
+
 // Turns chunks of a delta into the new data. What it writes is provisional until `finish` succeeds.
 pub unique type Patcher<D: Digest> {
   old_size: Size,
@@ -44,17 +49,20 @@ pub unique type Patcher<D: Digest> {
   pub readonly first_digest: ProofOnly<D>,
   pub readonly pushed: ProofOnly<List<u8>> = proof_only([]),
   pub readonly written: ProofOnly<List<u8>> = proof_only([]),
+  fetched: ProofOnly<List<Fetched>> = proof_only([]),
 }
   claim has_added(@digest, @first_digest, @written)
-  claim holds_sent_digest(@state, @pushed, @sent_digest)
+  claim @fits(@state)
+  claim @is_in_step(@state)
 
-// What's kept of the delta's digest is the delta's last bytes.
-spec fn holds_sent_digest(state: State, pushed: [u8], sent_digest: [u8]) -> Bool {
-  match state {
-    :digest(_) => ends_with(pushed, sent_digest)
-    :failed(_) => true
-    :magic(_) | :instruction(_) | :literal(_) => sent_digest.is_empty()
-  }
+// Whether every fetch so far has returned its range of `base`, and no write has failed.
+pub spec fn Patcher.was_served(self, base: [u8]) -> Bool {
+  base.size == @old_size and are_from(base, @fetched) and not is_disturbed(@state)
+}
+
+// Whether the Patcher has written just what `decoded` describes, and `error` is that delta's fault.
+internal spec fn Patcher.ends_as(self, decoded: Decoded, error: PatchError?) -> Bool {
+  decoded.written == @written and decoded.error(@digest.value()) == error
 }
 
 spec fn ends_with(bytes: [u8], end: [u8]) -> Bool {
@@ -86,6 +94,15 @@ pub fn Patcher.push<D: Digest, E>(
   claim if old @state is :failed(_) { fails }
   claim if succeeds { @pushed == old @pushed + chunk }
 
+  // It only refuses a delta early if no later bytes could change the outcome.
+  claim if @state is :failed(error) {
+    every future: Future {
+      if @was_served(future.base) {
+        @ends_as(format.decode(future.base, old @pushed + chunk + future.bytes), error)
+      }
+    }
+  }
+
   var rest = chunk
   while not rest.is_empty() and @state is not :failed(_) {
     decreases rest.size
@@ -96,9 +113,14 @@ pub fn Patcher.push<D: Digest, E>(
     state = replace(edit @state, :failed(:interrupted))
     piece = rest.first_items(wanted_size(state))
     rest = rest[piece.size..]
-    @state = @read_piece(state, piece, fetch, write)
+    spec before = self
+    spec earlier = state
+    next = @read_piece(state, piece, fetch, write)
+    proof keeps_step(before, earlier, piece, self, next)
+    @state = next
   }
 
+  proof stays_refused(self, rest)
   if @state is :failed(error) { fail error }
 }
 
@@ -112,6 +134,15 @@ pub fn Patcher.finish(take self) fails PatchError {
     ends_with(@pushed, value)
   }
 
+  // The outcome is a function of the delta and the old data, so it can't depend on the chunks.
+  claim every base: List<u8> {
+    if @was_served(base) {
+      (if succeeds { @ends_as(format.decode(base, @pushed), none) })
+        and (if fails error { @ends_as(format.decode(base, @pushed), error) })
+    }
+  }
+
+  proof ends_here(self)
   proof digest.adds_up(@digest, @first_digest, @written, [])
 
   match @state {
@@ -139,18 +170,22 @@ fn Patcher.read_piece<D: Digest, E>(
   write: fn([u8]) fails E,
 ) -> State fails E {
   require 1 <= piece.size <= wanted_size(state)
-  proved require @state == :failed(:interrupted), holds_sent_digest(state, @pushed, @sent_digest)
+  proved require @state == :failed(:interrupted), state is not :failed(_)
+  proved require @fits(state)
 
   claim @state == old @state, @pushed == old @pushed + piece
-  claim if succeeds { holds_sent_digest(result, @pushed, @sent_digest) }
+  claim if succeeds { @fits(result) }
+  claim if succeeds { has_read(old self, state, piece, self, result) }
 
   @pushed = proof_only(@pushed + piece)
   match take state {
     :magic(matched) => {
+      proof after_magic_byte(matched, piece[0])
       if piece[0] != delta.magic[matched] { return :failed(:not_a_delta) }
       if matched + 1 < delta.magic.size { :magic(matched + 1) } else { :instruction([]) }
     }
     :instruction(start) => {
+      proof after_instruction_byte(@written, start, piece)
       bytes = take start + piece
       match delta.parse(bytes) {
         :partial => :instruction(bytes)
@@ -159,6 +194,7 @@ fn Patcher.read_piece<D: Digest, E>(
       }
     }
     :literal(left) => {
+      proof after_literal_bytes(@written, left, piece)
       @emit(piece, write)
       in_literal(left - piece.size)
     }
@@ -177,12 +213,18 @@ fn Patcher.start<D: Digest, E>(
   fetch: fn(Size, Size) -> List<u8>? fails E,
   write: fn([u8]) fails E,
 ) -> State fails E {
+  proved require @state == :failed(:interrupted), @sent_digest.is_empty()
+
+  claim @state == old @state, @pushed == old @pushed
+  claim if succeeds { has_started(old self, instruction, self, result) }
+
   match instruction {
     :copy_old(offset, size) => {
       if offset + size > @old_size { return :failed(:outside_old_data) }
       var done = 0
       while done < size {
         decreases size - done
+        invariant 0 <= done <= size and has_copied(old self, offset, done, self)
 
         piece_size = min(size - done, @max_fetch)
         piece = @fetch_range(offset + done, piece_size, fetch) else return :failed(:bad_fetch)
@@ -209,7 +251,7 @@ fn in_literal(left: Size) -> State {
 
 // Every fetch goes through here. Returns none unless `fetch` gives exactly `size` bytes.
 fn Patcher.fetch_range<D: Digest, E>(
-  self,
+  edit self,
   offset: Size,
   size: Size,
   fetch: fn(Size, Size) -> List<u8>? fails E,
@@ -217,12 +259,17 @@ fn Patcher.fetch_range<D: Digest, E>(
   // No delta can ask for what's outside the old data, or for too much at once.
   proved require offset + size <= @old_size, 1 <= size <= @max_fetch
 
+  proved require @state == :failed(:interrupted)
+
   bytes = try fetch(offset, size)
+  @fetched = proof_only(@fetched + [Fetched { offset, bytes }])
   if bytes.size == size { bytes } else { none }
 }
 
 // All output goes through here, so the digest covers exactly what's written.
 fn Patcher.emit<D: Digest, E>(edit self, bytes: [u8], write: fn([u8]) fails E) fails E {
+  proved require @state == :failed(:interrupted)
+
   @digest.add(bytes)
   proof digest.adds_more(@digest, old @digest, @first_digest, @written, bytes)
   @written = proof_only(@written + bytes)

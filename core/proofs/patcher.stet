@@ -1,0 +1,219 @@
+part of patcher
+
+// Any old data that the fetches may be from, and any bytes of the delta that may still come.
+pub spec data Future { base: List<u8>, bytes: List<u8> }
+
+spec fn are_from(base: [u8], fetched: [Fetched]) -> Bool {
+  every range in fetched {
+    0 <= range.offset <= base.size - range.bytes.size
+      and base[range.offset..range.offset + range.bytes.size] == range.bytes
+  }
+}
+
+spec fn is_disturbed(state: State) -> Bool { state is :failed(:interrupted | :bad_fetch) }
+
+spec fn Patcher.fits(self, state: State) -> Bool {
+  match state {
+    :magic(_) => @sent_digest.is_empty() and @written.is_empty()
+    :instruction(start) => @sent_digest.is_empty() and format.parsed(start) == :partial
+    :literal(_) => @sent_digest.is_empty()
+    :digest(left) =>
+      ends_with(@pushed, @sent_digest) and @sent_digest.size + left == @digest.value().size
+    :failed(_) => true
+  }
+}
+
+// What the delta describes, for a Patcher in this state, if `future` is all that's left.
+spec fn Patcher.resumed(self, state: State, base: [u8], bytes: [u8]) -> Decoded {
+  match state {
+    :magic(matched) => format.decode(base, delta.magic[..matched] + bytes)
+    :instruction(start) => format.run(base, @written, start + bytes)
+    :literal(left) => format.perform(base, @written, :literal(left), bytes)
+    :digest(left) => Decoded {
+      written: @written,
+      ending: :digest(@sent_digest.size + left, @sent_digest + bytes),
+    }
+    :failed(error) => format.refused(@written, error)
+  }
+}
+
+// A Patcher that has failed no longer knows how the delta ended, but only what was wrong with it.
+spec fn Patcher.expects(self, state: State, base: [u8], bytes: [u8], decoded: Decoded) -> Bool {
+  if state is :failed(error) {
+    @ends_as(decoded, error)
+  } else {
+    decoded == @resumed(state, base, bytes)
+  }
+}
+
+spec fn Patcher.may_be_from(self, state: State, base: [u8]) -> Bool {
+  base.size == @old_size and are_from(base, @fetched) and not is_disturbed(state)
+}
+
+// Whatever comes later, going on from this state gives the outcome of decoding it all at once.
+spec fn Patcher.is_in_step(self, state: State) -> Bool {
+  every future: Future {
+    if @may_be_from(state, future.base) {
+      @expects(state, future.base, future.bytes, format.decode(future.base, @pushed + future.bytes))
+    }
+  }
+}
+
+spec fn has_read<D: Digest>(
+  before: Patcher<D>,
+  state: State,
+  piece: [u8],
+  now: Patcher<D>,
+  next: State,
+) -> Bool {
+  every future: Future {
+    if now.may_be_from(next, future.base) {
+      before.may_be_from(state, future.base)
+        and now.expects(
+          next,
+          future.base,
+          future.bytes,
+          before.resumed(state, future.base, piece + future.bytes),
+        )
+    }
+  }
+}
+
+spec fn has_started<D: Digest>(
+  before: Patcher<D>,
+  instruction: Instruction,
+  now: Patcher<D>,
+  next: State,
+) -> Bool {
+  now.fits(next) and every future: Future {
+    if now.may_be_from(next, future.base) {
+      are_from(future.base, before.fetched)
+        and now.expects(
+          next,
+          future.base,
+          future.bytes,
+          format.perform(future.base, before.written, instruction, future.bytes),
+        )
+    }
+  }
+}
+
+spec fn has_copied<D: Digest>(before: Patcher<D>, offset: Int, size: Int, now: Patcher<D>) -> Bool {
+  every future: Future {
+    if are_from(future.base, now.fetched) and 0 <= offset <= offset + size <= future.base.size {
+      are_from(future.base, before.fetched)
+        and now.written == before.written + future.base[offset..offset + size]
+    }
+  }
+}
+
+proof fn goes_on<D: Digest>(patcher: Patcher<D>, state: State, future: Future) {
+  require patcher.is_in_step(state), patcher.may_be_from(state, future.base)
+  claim patcher.expects(
+    state,
+    future.base,
+    future.bytes,
+    format.decode(future.base, patcher.pushed + future.bytes),
+  )
+}
+
+proof fn keeps_step<D: Digest>(
+  before: Patcher<D>,
+  state: State,
+  piece: [u8],
+  now: Patcher<D>,
+  next: State,
+) {
+  require before.is_in_step(state),
+    has_read(before, state, piece, now, next),
+    state is not :failed(_)
+  require now.pushed == before.pushed + piece
+  claim now.is_in_step(next)
+
+  prove every future: Future {
+    if now.may_be_from(next, future.base) {
+      now.expects(
+        next,
+        future.base,
+        future.bytes,
+        format.decode(future.base, now.pushed + future.bytes),
+      )
+    }
+  } by {
+    goes_on(before, state, Future { base: future.base, bytes: piece + future.bytes })
+  }
+}
+
+proof fn stays_refused<D: Digest>(patcher: Patcher<D>, unread: [u8]) {
+  claim if patcher.state is :failed(error) {
+    every future: Future {
+      if patcher.was_served(future.base) {
+        patcher.ends_as(format.decode(future.base, patcher.pushed + unread + future.bytes), error)
+      }
+    }
+  }
+
+  prove every future: Future {
+    if patcher.was_served(future.base) {
+      patcher.expects(
+        patcher.state,
+        future.base,
+        unread + future.bytes,
+        format.decode(future.base, patcher.pushed + unread + future.bytes),
+      )
+    }
+  } by {
+    goes_on(patcher, patcher.state, Future { base: future.base, bytes: unread + future.bytes })
+  }
+}
+
+proof fn ends_here<D: Digest>(patcher: Patcher<D>) {
+  claim every base: List<u8> {
+    if patcher.was_served(base) {
+      patcher.expects(patcher.state, base, [], format.decode(base, patcher.pushed))
+    }
+  } by {
+    goes_on(patcher, patcher.state, Future { base, bytes: [] })
+  }
+}
+
+proof fn after_magic_byte(matched: MagicPosition, byte: u8) {
+  claim every future: Future {
+    format.decode(future.base, delta.magic[..matched] + ([byte] + future.bytes))
+      == if byte != delta.magic[matched] {
+        format.refused([], :not_a_delta)
+      } else if matched < 3 {
+        format.decode(future.base, delta.magic[..matched + 1] + future.bytes)
+      } else {
+        format.run(future.base, [], future.bytes)
+      }
+  }
+}
+
+proof fn after_instruction_byte(written: [u8], start: [u8], piece: [u8]) {
+  require format.parsed(start) == :partial, piece.size == 1
+  claim every future: Future {
+    format.run(future.base, written, start + (piece + future.bytes))
+      == match format.parsed(start + piece) {
+        :partial => format.run(future.base, written, start + piece + future.bytes)
+        :invalid => format.refused(written, :damaged)
+        :whole(instruction) => format.perform(future.base, written, instruction, future.bytes)
+      }
+  } by {
+    format.parses_alike(start, piece)
+    format.parses_alike(start + piece, future.bytes)
+    prove (start + piece + future.bytes)[start.size + 1..] == future.bytes
+  }
+}
+
+proof fn after_literal_bytes(written: [u8], left: Size, piece: [u8]) {
+  require piece.size <= left
+  claim every future: Future {
+    format.perform(future.base, written, :literal(left), piece + future.bytes)
+      == if piece.size == left {
+        format.run(future.base, written + piece, future.bytes)
+      } else {
+        format.perform(future.base, written + piece, :literal(left - piece.size), future.bytes)
+      }
+  }
+}
