@@ -1,7 +1,8 @@
 // Laws about several calls. This file has no "pub module" line, so users can't import it.
 import ./core/delta { Instruction }
+import ./core/delta_format
 import ./core/digest { Digest, Later }
-import ./core/patcher { Patcher }
+import ./core/patcher { FetchSize, PatchError, Patcher }
 import ./core/signature { Signature }
 import ./core/signature_format
 import ./core/signature_reader { SignatureError, SignatureReader }
@@ -44,6 +45,41 @@ pub fn read_in_chunks<n>(chunks: [List<u8>], take hash: fn([u8]) -> [u8; n]) -> 
   }
 
   reader.finish()
+}
+
+// However a delta is cut, and whatever size the fetches are, the outcome is what `patch` claims.
+pub fn patch_in_chunks<D: Digest>(
+  old_data: [u8],
+  chunks: [List<u8>],
+  take digest: D,
+  max_fetch: FetchSize,
+) -> List<u8> fails PatchError {
+  spec decoded = delta_format.decode(old_data, joined(chunks))
+  claim if succeeds { result == decoded.written }
+  claim if digest.value_after(decoded.written) is some(value) {
+    if fails error { decoded.error(value) == error } else { decoded.error(value) is none }
+  }
+
+  var patching = Patcher.new(old_data.size, digest, max_fetch), new_data = List<u8>()
+  for done, chunk in chunks {
+    invariant identical(patching.first_digest, old digest) and patching.was_served(old_data)
+    invariant patching.pushed == joined(chunks[..done]) and patching.written == new_data
+
+    spec start = patching.pushed + chunk
+    prove joined(chunks) == start + joined(chunks[done + 1..])
+    patching.push(
+      chunk,
+      (offset, size) => old_data.slice(offset, offset + size)?.list(),
+      bytes => new_data.extend(bytes),
+    ) catch error {
+      prove patching.was_served(old_data)
+      proof patcher.was_refused(patching, old_data, start, joined(chunks[done + 1..]), error)
+      fail error
+    }
+  }
+
+  patching.finish()
+  new_data
 }
 
 // An instruction is read as it was written, whatever follows it.

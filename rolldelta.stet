@@ -9,6 +9,7 @@ pub module
 // Signatures and deltas come from other parties, so every index and sum has to be proved safe.
 must only panic explicitly
 
+import ./core/delta_format
 import ./core/differ
 import ./core/digest
 import ./core/patcher
@@ -65,7 +66,14 @@ pub fn diff<n, D: Digest>(
 // in memory, so give one from a stranger to a Patcher, whose `write` can stop it.
 pub fn patch<D: Digest>(old_data: [u8], delta: [u8], take new_digest: D) -> List<u8>
     fails PatchError {
+  spec decoded = delta_format.decode(old_data, delta)
+
   claim terminates
+  claim if succeeds { result == decoded.written }
+  claim if new_digest.value_after(decoded.written) is some(value) {
+    if fails error { decoded.error(value) == error } else { decoded.error(value) is none }
+  }
+
   claim if succeeds and new_digest.value_after(result) is some(value) {
     value.size <= delta.size and delta[delta.size - value.size..] == value
   }
@@ -75,10 +83,16 @@ pub fn patch<D: Digest>(old_data: [u8], delta: [u8], take new_digest: D) -> List
     delta,
     (offset, size) => old_data.slice(offset, offset + size)?.list(),
     bytes => new_data.extend(bytes),
-  )
+  ) catch error {
+    // The failure is only caught so that the proof has a place for these steps.
+    prove patching.was_served(old_data)
+    proof patcher.was_refused(patching, old_data, delta, [], error)
+    fail error
+  }
 
   prove identical(patching.first_digest, old new_digest)
   prove patching.pushed == delta
+  prove patching.was_served(old_data)
   prove new_data == patching.written
   patching.finish()
   new_data

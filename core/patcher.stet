@@ -60,6 +60,15 @@ pub spec fn Patcher.was_served(self, base: [u8]) -> Bool {
   base.size == @old_size and are_from(base, @fetched) and not is_disturbed(@state)
 }
 
+// Whether every delta that starts with `start` ends here, with this error.
+pub spec fn Patcher.is_hopeless(self, start: [u8], error: PatchError) -> Bool {
+  every future: Future {
+    if @was_served(future.base) {
+      @ends_as(format.decode(future.base, start + future.bytes), error)
+    }
+  }
+}
+
 // Whether the Patcher has written just what `decoded` describes, and `error` is that delta's fault.
 internal spec fn Patcher.ends_as(self, decoded: Decoded, error: PatchError?) -> Bool {
   decoded.written == @written and decoded.error(@digest.value()) == error
@@ -95,13 +104,7 @@ pub fn Patcher.push<D: Digest, E>(
   claim if succeeds { @pushed == old @pushed + chunk }
 
   // It only refuses a delta early if no later bytes could change the outcome.
-  claim if @state is :failed(error) {
-    every future: Future {
-      if @was_served(future.base) {
-        @ends_as(format.decode(future.base, old @pushed + chunk + future.bytes), error)
-      }
-    }
-  }
+  claim if fails PatchError(error) { @is_hopeless(old @pushed + chunk, error) }
 
   var rest = chunk
   while not rest.is_empty() and @state is not :failed(_) {

@@ -1,7 +1,7 @@
 part of patcher
 
 // Any old data that the fetches may be from, and any bytes of the delta that may still come.
-pub spec data Future { base: List<u8>, bytes: List<u8> }
+spec data Future { base: List<u8>, bytes: List<u8> }
 
 spec fn are_from(base: [u8], fetched: [Fetched]) -> Bool {
   every range in fetched {
@@ -145,13 +145,7 @@ proof fn keeps_step<D: Digest>(
 }
 
 proof fn stays_refused<D: Digest>(patcher: Patcher<D>, unread: [u8]) {
-  claim if patcher.state is :failed(error) {
-    every future: Future {
-      if patcher.was_served(future.base) {
-        patcher.ends_as(format.decode(future.base, patcher.pushed + unread + future.bytes), error)
-      }
-    }
-  }
+  claim if patcher.state is :failed(error) { patcher.is_hopeless(patcher.pushed + unread, error) }
 
   prove every future: Future {
     if patcher.was_served(future.base) {
@@ -216,4 +210,24 @@ proof fn after_literal_bytes(written: [u8], left: Size, piece: [u8]) {
         format.perform(future.base, written + piece, :literal(left - piece.size), future.bytes)
       }
   }
+}
+
+// What an early refusal means for the whole delta.
+pub proof fn was_refused<D: Digest>(
+  patcher: Patcher<D>,
+  base: [u8],
+  start: [u8],
+  later: [u8],
+  error: PatchError,
+) {
+  require patcher.was_served(base), patcher.is_hopeless(start, error)
+
+  spec decoded = format.decode(base, start + later)
+  claim if patcher.first_digest.value_after(decoded.written) is some(value) {
+    decoded.error(value) == error
+  }
+
+  future = Future { base, bytes: later }
+  prove patcher.ends_as(format.decode(future.base, start + future.bytes), error)
+  digest.adds_up(patcher.digest, patcher.first_digest, patcher.written, [])
 }
