@@ -1,6 +1,6 @@
 // The delta format: the magic bytes, and then instructions. README.md lays it out.
 import leb128
-import ./delta_format as format
+import ./delta_format as format { Part }
 
 pub const magic: [u8] = "RDD1"
 
@@ -55,15 +55,59 @@ pub fn parse(bytes: [u8]) -> Parsed {
   :whole(:copy_old(first, second))
 }
 
-data Range { start: Size, end: Size } where start <= end
+pub data Range { start: Size, end: Size } where start <= end
+
+// A Writer as claims see it: the parts that it has written, and a copy that may still grow.
+pub spec data Draft { closed: List<Part> = [], open_copy: Range? = none }
+
+pub spec fn Draft.parts(self) -> [Part] {
+  if @open_copy is some(range) { @closed + [Part.copy_old(range)] } else { @closed }
+}
+
+pub spec fn Draft.with_copy(self, range: Range) -> Draft {
+  if @open_copy is some(open) and open.end == range.start {
+    Draft { closed: @closed, open_copy: Range { start: open.start, end: range.end } }
+  } else {
+    Draft { closed: @parts(), open_copy: range }
+  }
+}
+
+pub spec fn Draft.with_literal(self, bytes: [u8]) -> Draft {
+  if bytes.is_empty() { self } else { Draft { closed: @parts() + [Part.literal(bytes)] } }
+}
+
+// A copy adds just its range of the old data, even if it's joined to the one before.
+pub proof fn copy_adds(draft: Draft, range: Range, base: [u8], done: [u8]) {
+  require format.describe(draft.parts(), base, done), range.end <= base.size
+  claim format.describe(draft.with_copy(range).parts(), base, done + base[range.start..range.end])
+}
+
+pub proof fn literal_adds(draft: Draft, bytes: [u8], base: [u8], done: [u8]) {
+  require format.describe(draft.parts(), base, done), bytes.size <= 1 << 56
+  claim format.describe(draft.with_literal(bytes).parts(), base, done + bytes)
+}
 
 // Writes a delta, and joins the copies of neighboring ranges into one.
-pub type Writer { output: List<u8>, open_copy: Range? = none }
+pub type Writer {
+  output: List<u8>,
+  open_copy: Range? = none,
+
+  // The parts that have been written, and all that `take_output` has returned.
+  closed: ProofOnly<List<Part>> = proof_only([]),
+  pub readonly taken: ProofOnly<List<u8>> = proof_only([]),
+}
+  claim @taken + @output == format.start(@closed)
+
+pub spec fn Writer.draft(self) -> Draft { Draft { closed: @closed, open_copy: @open_copy } }
+
+pub spec fn Writer.is_drained(self) -> Bool { @output.is_empty() }
 
 pub fn Writer.new() -> Writer { Writer { output: copy magic } }
 
 pub fn Writer.add_copy(edit self, start: Size, end: Size) {
   require start <= end
+
+  claim @draft() == (old self).draft().with_copy(Range { start, end })
 
   if @open_copy is some(open) and open.end == start {
     @open_copy = Range { start: open.start, end }
@@ -74,23 +118,36 @@ pub fn Writer.add_copy(edit self, start: Size, end: Size) {
 }
 
 pub fn Writer.add_literal(edit self, bytes: [u8]) {
+  claim @draft() == (old self).draft().with_literal(bytes)
+
   if bytes.is_empty() { return }
   @close_copy()
   put(edit @output, :literal(bytes.size))
   @output.extend(bytes)
+  @closed = proof_only(@closed + [Part.literal(bytes)])
 }
 
 // Removes and returns the bytes that are ready. A copy isn't ready while it may still grow.
-pub fn Writer.take_output(edit self) -> List<u8> { @output.take() }
+pub fn Writer.take_output(edit self) -> List<u8> {
+  claim @taken == old @taken + result, @is_drained(), @draft() == (old self).draft()
+
+  @taken = proof_only(@taken + @output)
+  @output.take()
+}
 
 // Ends the delta, and returns the bytes that haven't been taken.
 pub fn Writer.finish(take self, digest: [u8]) -> List<u8> {
+  claim @taken + result == format.of(@draft().parts(), digest)
+
   @close_copy()
   put(edit @output, :digest(digest.size))
   @output + digest
 }
 
 fn Writer.close_copy(edit self) {
+  claim @draft() == Draft { closed: (old self).draft().parts() }
+
   range = @open_copy.take() else return
+  @closed = proof_only(@closed + [Part.copy_old(range)])
   put(edit @output, :copy_old(range.start, range.end - range.start))
 }

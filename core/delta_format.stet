@@ -2,7 +2,7 @@
 part proofs/delta_format
 
 import leb128
-import ./delta { Instruction, Parsed }
+import ./delta { Instruction, Parsed, Range }
 import ./patcher { PatchError }
 
 // What a delta describes, as far as it can be read.
@@ -89,4 +89,51 @@ pub spec fn encoding(instruction: Instruction) -> [u8] {
     :literal(size) => [2] + leb128.encoding(size)
     :digest(size) => [0] + leb128.encoding(size)
   }
+}
+
+// One part of the new data.
+pub spec type Part = copy_old(Range) | literal(List<u8>)
+
+// The whole delta that has these parts and this digest.
+pub spec fn of(parts: [Part], digest: [u8]) -> [u8] {
+  start(parts) + [0] + leb128.encoding(digest.size) + digest
+}
+
+// The start of any delta that begins with these parts.
+pub spec fn start(parts: [Part]) -> [u8] { "RDD1".bytes + parts.flat_map(part => bytes_of(part)) }
+
+pub spec fn bytes_of(part: Part) -> [u8] {
+  match part {
+    :copy_old(range) => encoding(:copy_old(range.start, range.end - range.start))
+    :literal(bytes) => [2] + leb128.encoding(bytes.size) + bytes
+  }
+}
+
+// Whether these parts of a delta against `base` add up to `new_data`.
+pub spec fn describe(parts: [Part], base: [u8], new_data: [u8]) -> Bool {
+  parts.flat_map(part => contents(part, base)) == new_data and every part in parts {
+    match part {
+      :copy_old(range) => range.end <= base.size
+      :literal(bytes) => bytes.size <= 1 << 56
+    }
+  }
+}
+
+pub spec fn contents(part: Part, base: [u8]) -> [u8] {
+  match part {
+    :copy_old(range) => if range.end <= base.size { base[range.start..range.end] } else { [] }
+    :literal(bytes) => bytes
+  }
+}
+
+// A delta is decoded as the data that its parts describe, and then its digest.
+pub proof fn decodes(parts: [Part], digest: [u8], base: [u8], new_data: [u8]) {
+  require describe(parts, base, new_data), digest.size <= 1 << 56
+  claim decode(base, of(parts, digest))
+    == Decoded { written: new_data, ending: :digest(digest.size, digest) }
+
+  ending = encoding(:digest(digest.size)) + digest
+  runs_parts(parts, base, new_data, ending)
+  runs_instruction(base, new_data, :digest(digest.size), digest)
+  prove of(parts, digest)[4..] == parts.flat_map(part => bytes_of(part)) + ending
 }
