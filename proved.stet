@@ -1,6 +1,7 @@
 // Laws about several calls. This file has no "pub module" line, so users can't import it.
 import ./core/delta { Instruction }
 import ./core/delta_format
+import ./core/differ { Differ }
 import ./core/digest { Digest, Later }
 import ./core/patcher { FetchSize, PatchError, Patcher }
 import ./core/signature { Signature }
@@ -45,6 +46,27 @@ pub fn read_in_chunks<n>(chunks: [List<u8>], take hash: fn([u8]) -> [u8; n]) -> 
   }
 
   reader.finish()
+}
+
+// However the new data is cut, its delta is the same. `diff` is the case of one chunk.
+pub fn diff_in_chunks<n, D: Digest>(
+  take signature: Signature<n>,
+  chunks: [List<u8>],
+  take digest: D,
+) -> List<u8> {
+  claim if digest.value_after(joined(chunks)) is some(value) {
+    result == differ.delta_of(signature, joined(chunks), value)
+  }
+
+  var diffing = Differ.new(signature, digest), output = List<u8>()
+  for done, chunk in chunks {
+    invariant diffing.follows_plan()
+    invariant diffing.pushed() == joined(chunks[..done]) and diffing.returned() == output
+
+    output += diffing.push(chunk)
+  }
+
+  output + diffing.finish()
 }
 
 // However a delta is cut, and whatever size the fetches are, the outcome is what `patch` claims.

@@ -1,7 +1,9 @@
 // Describes new data as a delta against a signature.
 import ./checksum
 import ./delta { Writer }
-import ./digest { Digest }
+import ./delta_format as format
+import ./digest { Digest, has_added }
+import ./plan { Progress }
 import ./search
 import ./signature { Signature }
 
@@ -19,11 +21,39 @@ pub unique type Differ<n, D: Digest> {
 
   // The block after the last one that was copied.
   next_number: Size = 0,
+
+  // The digest as it was given, and the new data that came before the batch.
+  pub readonly first_digest: ProofOnly<D>,
+  described: ProofOnly<List<u8>> = proof_only([]),
 } where batch.size <= batch_size, signature.block_size <= batch_size
   claim @weight == checksum.weight_of(@signature.block_size)
+  claim has_added(@digest, @first_digest, @described)
+  claim every pub method {
+    if (old self).follows_plan() { @follows_plan() }
+  }
+
+// All that `push` has taken, and all that it has returned.
+pub spec fn Differ.pushed(self) -> [u8] { @described + @batch }
+pub spec fn Differ.returned(self) -> [u8] { @writer.taken }
+
+// This is true between calls.
+pub spec fn Differ.follows_plan(self) -> Bool {
+  @batch.size < @batch_size and @progress() == plan.after(@signature, @batch_size, @pushed())
+}
+
+spec fn Differ.progress(self) -> Progress {
+  Progress { draft: @writer.draft(), done: @described, batch: @batch, next_number: @next_number }
+}
+
+// The delta that a Differ from `new` makes, if `digest` is the digest of `new_data`.
+pub spec fn delta_of<n>(signature: Signature<n>, new_data: [u8], digest: [u8]) -> [u8] {
+  format.of(plan.parts(signature, 2 * signature.block_size + (1 << 16), new_data), digest)
+}
 
 // `digest` shouldn't have had any bytes yet.
 pub fn Differ.new(take signature: Signature<n>, take digest: D) -> Differ<n, D> {
+  claim result.follows_plan()
+
   // Each search starts by taking a block's checksum, and leaves up to a block for the next one.
   // This size keeps that a small part of the work.
   batch_size = 2 * signature.block_size + (1 << 16)
@@ -38,18 +68,32 @@ fn Differ.with_batch_size(
   require signature.block_size <= batch_size
 
   weight = checksum.first_weight(signature.block_size)
-  Differ { signature, weight, digest, writer: Writer.new(), batch_size }
+  Differ {
+    signature,
+    weight,
+    first_digest: proof_only(digest),
+    digest,
+    writer: Writer.new(),
+    batch_size,
+  }
 }
 
 // Takes the next chunk of new data, and returns the next bytes of the delta, if any are ready.
 pub fn Differ.push(edit self, chunk: [u8]) -> List<u8> {
   claim terminates
+  claim @pushed() == (old self).pushed() + chunk, @returned() == (old self).returned() + result
+
+  // It holds none of the delta between calls.
+  claim @writer.is_drained()
 
   var rest = chunk
   while not rest.is_empty() {
     decreases (rest.size, @batch.size)
+    invariant @pushed() + rest == (old self).pushed() + chunk
+    invariant if (old self).follows_plan() { @follows_plan() }
 
     piece = rest.first_items(@batch_size - @batch.size)
+    proof if @follows_plan() { plan.takes_piece(@signature, @batch_size, @pushed(), piece) }
     @batch.extend(piece)
     rest = rest[piece.size..]
     if @batch.size == @batch_size { @describe_batch() }
@@ -62,7 +106,13 @@ pub fn Differ.push(edit self, chunk: [u8]) -> List<u8> {
 pub fn Differ.finish(take self) -> List<u8> {
   claim terminates
 
+  // The delta is a function of the new data, so it can't depend on the chunks.
+  claim if @follows_plan() and @first_digest.value_after(@pushed()) is some(value) {
+    @returned() + result == format.of(plan.parts(@signature, @batch_size, @pushed()), value)
+  }
+
   @describe_batch()
+  spec searched = @progress()
   if search.ends_with_short_block(@signature, @batch) {
     short_size = @signature.old_size % @signature.block_size
     @writer.add_literal(@batch[..@batch.size - short_size])
@@ -71,17 +121,30 @@ pub fn Differ.finish(take self) -> List<u8> {
     @writer.add_literal(@batch)
   }
 
+  prove @writer.draft() == plan.finished(@signature, searched)
+  proof digest.adds_up(@digest, @first_digest, @described, @batch)
+  spec before = @digest
   @digest.add(@batch)
+  proof digest.adds_up(@digest, before, @batch, [])
   @writer.finish(@digest.value())
 }
 
 // Moves the batch into the delta, apart from less than a block, which may be the start of a match.
 fn Differ.describe_batch(edit self) {
   claim @batch.size < @signature.block_size
+  claim @progress() == plan.searched(@signature, (old self).progress())
+  claim @pushed() == (old self).pushed(), @returned() == (old self).returned()
 
   size = @signature.block_size
   var done = 0
   while done + size <= @batch.size {
+    spec progress = plan.advanced((old self).progress(), done, @writer.draft(), @next_number)
+
+    invariant 0 <= done <= @batch.size and @writer.taken == old @writer.taken
+    invariant plan.searched(@signature, progress)
+      == plan.searched(@signature, (old self).progress())
+
+    spec before = plan.advanced((old self).progress(), done, @writer.draft(), @next_number)
     found = search.next_block(@signature, @batch[done..], @weight, @next_number)
     @writer.add_literal(@batch[done..done + found.skipped])
     done += found.skipped
@@ -90,8 +153,13 @@ fn Differ.describe_batch(edit self) {
       @next_number = number + 1
       done += size
     }
+
+    prove plan.advanced((old self).progress(), done, @writer.draft(), @next_number)
+      == plan.with_next_match(@signature, before)
   }
 
   @digest.add(@batch[..done])
+  proof digest.adds_more(@digest, old @digest, @first_digest, @described, @batch[..done])
+  @described = proof_only(@described + @batch[..done])
   @batch.remove_range(0, done)
 }

@@ -1,0 +1,90 @@
+// Which copies and literals a Differ has to send, for claims. It takes the new data a byte at a
+// time, so there are no chunks for it to depend on.
+import ./delta { Draft, Range }
+import ./delta_format { Part }
+import ./search
+import ./signature { Signature }
+
+// `done` is the new data that `draft` covers, and `batch` is what has come since.
+pub spec data Progress {
+  draft: Draft = Draft {},
+  done: List<u8> = [],
+  batch: List<u8> = [],
+  next_number: Size = 0,
+}
+
+// The parts of the delta for `new_data`.
+pub spec fn parts<n>(signature: Signature<n>, batch_size: Int, new_data: [u8]) -> [Part] {
+  finished(signature, searched(signature, after(signature, batch_size, new_data))).parts()
+}
+
+// The batch is searched each time that it fills up.
+pub spec fn after<n>(signature: Signature<n>, batch_size: Int, new_data: [u8]) -> Progress {
+  last = new_data.last() else return Progress {}
+  before = after(signature, batch_size, new_data[..new_data.size - 1])
+  with_bytes(signature, batch_size, before, [last])
+}
+
+pub spec fn with_bytes<n>(
+  signature: Signature<n>,
+  batch_size: Int,
+  progress: Progress,
+  bytes: [u8],
+) -> Progress {
+  filled = Progress { ..progress, batch: progress.batch + bytes }
+  if filled.batch.size == batch_size { searched(signature, filled) } else { filled }
+}
+
+// Takes one match after another, until less than a block is left.
+pub spec fn searched<n>(signature: Signature<n>, progress: Progress) -> Progress {
+  decreases progress.batch.size
+  claim result.batch.size < signature.block_size
+
+  if progress.batch.size < signature.block_size { return progress }
+  searched(signature, with_next_match(signature, progress))
+}
+
+pub spec fn with_next_match<n>(signature: Signature<n>, progress: Progress) -> Progress {
+  require progress.batch.size >= signature.block_size
+  claim result.batch.size < progress.batch.size
+
+  size = signature.block_size
+  found = search.first_match(signature, progress.batch, 0, progress.next_number)
+  draft = progress.draft.with_literal(progress.batch[..found.skipped])
+  number = found.number else return advanced(progress, found.skipped, draft, progress.next_number)
+  copied = Range { start: number * size, end: (number + 1) * size }
+  advanced(progress, found.skipped + size, draft.with_copy(copied), number + 1)
+}
+
+pub spec fn advanced(progress: Progress, count: Int, draft: Draft, next_number: Size) -> Progress {
+  require 0 <= count <= progress.batch.size
+
+  done = progress.done + progress.batch[..count]
+  Progress { draft, done, batch: progress.batch[count..], next_number }
+}
+
+// What's left at the end is a literal, unless it ends with the old data's short last block.
+pub spec fn finished<n>(signature: Signature<n>, progress: Progress) -> Draft {
+  if not search.ends_with_short(signature, progress.batch) {
+    return progress.draft.with_literal(progress.batch)
+  }
+
+  size = signature.old_size % signature.block_size
+  copied = Range { start: signature.old_size - size, end: signature.old_size }
+  progress.draft.with_literal(progress.batch[..progress.batch.size - size]).with_copy(copied)
+}
+
+// Bytes that fit in the batch can be taken all at once.
+pub proof fn takes_piece<n>(signature: Signature<n>, batch_size: Int, start: [u8], piece: [u8]) {
+  spec before = after(signature, batch_size, start)
+
+  require piece.size > 0, before.batch.size + piece.size <= batch_size
+  decreases piece.size
+
+  claim after(signature, batch_size, start + piece)
+    == with_bytes(signature, batch_size, before, piece)
+
+  earlier = piece[..piece.size - 1]
+  prove (start + piece)[..start.size + earlier.size] == start + earlier
+  if piece.size > 1 { takes_piece(signature, batch_size, start, earlier) }
+}
