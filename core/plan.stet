@@ -1,9 +1,12 @@
 // Which copies and literals a Differ has to send, for claims. It takes the new data a byte at a
 // time, so there are no chunks for it to depend on.
+part proofs/plan
+
 import ./delta { Draft, Range }
-import ./delta_format { Part }
+import ./delta_format { Part, describe }
 import ./search
 import ./signature { Signature }
+import ./signature_format
 
 // `done` is the new data that `draft` covers, and `batch` is what has come since.
 pub spec data Progress {
@@ -74,17 +77,15 @@ pub spec fn finished<n>(signature: Signature<n>, progress: Progress) -> Draft {
   progress.draft.with_literal(progress.batch[..progress.batch.size - size]).with_copy(copied)
 }
 
-// Bytes that fit in the batch can be taken all at once.
-pub proof fn takes_piece<n>(signature: Signature<n>, batch_size: Int, start: [u8], piece: [u8]) {
-  spec before = after(signature, batch_size, start)
+// Barring collisions, the planned copies and literals add up to exactly the new data.
+pub proof fn is_exact<n>(signature: Signature<n>, batch_size: Size, base: [u8], new_data: [u8]) {
+  require signature.is_of(base),
+    signature.has_no_collision(base, new_data),
+    new_data.size <= 1 << 56
+  claim describe(parts(signature, batch_size, new_data), base, new_data)
 
-  require piece.size > 0, before.batch.size + piece.size <= batch_size
-  decreases piece.size
-
-  claim after(signature, batch_size, start + piece)
-    == with_bytes(signature, batch_size, before, piece)
-
-  earlier = piece[..piece.size - 1]
-  prove (start + piece)[..start.size + earlier.size] == start + earlier
-  if piece.size > 1 { takes_piece(signature, batch_size, start, earlier) }
+  after_is_exact(signature, batch_size, base, new_data, new_data.size)
+  progress = after(signature, batch_size, new_data)
+  searched_is_exact(signature, base, new_data, new_data.size, progress)
+  finished_is_exact(signature, base, new_data, searched(signature, progress))
 }

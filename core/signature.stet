@@ -1,6 +1,7 @@
 // A signature in memory, with the index that finds a block by its contents.
 part proofs/signature
 
+import ./signature_format
 import ./signer { BlockSize }
 
 pub data Block<n> { checksum: u64, hash: [u8; n] }
@@ -68,6 +69,16 @@ pub spec fn any_has_checksum<n>(blocks: [Block<n>], checksum: u64) -> Bool {
 // Every block of the old data, including a short one at its end.
 internal spec fn Signature.all_blocks(self) -> [Block<n>] {
   if @short_block is some(short) { @blocks + [short] } else { @blocks }
+}
+
+// Whether this is the signature of `old_data`.
+pub spec fn Signature.is_of(self, old_data: [u8]) -> Bool {
+  @old_size == old_data.size
+    and @all_blocks() == signature_format.blocks_of(@hash, @block_size, old_data)
+}
+
+pub spec fn Signature.has_no_collision(self, old_data: [u8], new_data: [u8]) -> Bool {
+  signature_format.has_no_collision(@hash, @block_size, old_data, new_data)
 }
 
 // With two, about one window in 500 gets through a filter by chance.

@@ -40,6 +40,30 @@ pub spec fn block_of<n>(hash: fn([u8]) -> [u8; n], bytes: [u8]) -> Block<n> {
   Block { checksum: checksum.of(bytes), hash: hash(bytes) }
 }
 
+// The bytes of the block with this number.
+pub spec fn block_at(block_size: BlockSize, old_data: [u8], number: Int) -> [u8] {
+  require number >= 0
+
+  old_data[min(number * block_size, old_data.size)..min((number + 1) * block_size, old_data.size)]
+}
+
+// Whether new bytes only have an old block's strong hash where they equal that block. This is what
+// "barring hash collisions" means in the claims.
+pub spec fn has_no_collision<n>(
+  hash: fn([u8]) -> [u8; n],
+  block_size: BlockSize,
+  old_data: [u8],
+  new_data: [u8],
+) -> Bool {
+  every number in 0..old_data.size.ceil_div(block_size) {
+    block = block_at(block_size, old_data, number)
+    every at in 0..=new_data.size - block.size {
+      window = new_data[at..at + block.size]
+      if hash(window) == hash(block) { window == block }
+    }
+  }
+}
+
 pub spec type Outcome<n> =
   | accepted(block_size: Int, old_size: Int, blocks: List<Block<n>>)
   | refused(SignatureError)

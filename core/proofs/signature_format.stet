@@ -19,7 +19,7 @@ pub proof fn one_more_block<n>(
   }
 }
 
-proof fn counts_blocks<n>(hash: fn([u8]) -> [u8; n], block_size: BlockSize, old_data: [u8]) {
+pub proof fn counts_blocks<n>(hash: fn([u8]) -> [u8; n], block_size: BlockSize, old_data: [u8]) {
   decreases old_data.size
   claim blocks_of(hash, block_size, old_data).size == old_data.size.ceil_div(block_size)
 
@@ -45,5 +45,23 @@ proof fn entries_read_back<n>(block_size: BlockSize, blocks: [Block<n>], later: 
     prove entries(blocks) + later == entries(earlier) + bytes
     prove block_in<n>(bytes[1..9 + n]) == last
     prove bytes[9 + n..] == later and earlier + [last] == blocks
+  }
+}
+
+pub proof fn numbers_blocks<n>(
+  hash: fn([u8]) -> [u8; n],
+  block_size: BlockSize,
+  old_data: [u8],
+  number: Int,
+) {
+  require 0 <= number < blocks_of(hash, block_size, old_data).size
+  decreases number
+  claim blocks_of(hash, block_size, old_data)[number]
+    == block_of(hash, block_at(block_size, old_data, number))
+
+  if number > 0 {
+    numbers_blocks(hash, block_size, old_data[block_size..], number - 1)
+    prove block_at(block_size, old_data[block_size..], number - 1)
+      == block_at(block_size, old_data, number)
   }
 }
