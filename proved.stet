@@ -1,4 +1,5 @@
 // Laws about several calls. This file has no "pub module" line, so users can't import it.
+import sha256 { Sha256 }
 import ./core/delta { Instruction }
 import ./core/delta_format
 import ./core/differ { Differ }
@@ -8,8 +9,100 @@ import ./core/signature { Signature }
 import ./core/signature_format
 import ./core/signature_reader { SignatureError, SignatureReader }
 import ./core/signer { BlockSize, Signer }
+import ./rolldelta
 
 spec fn joined(chunks: [List<u8>]) -> [u8] { chunks.flat_map(chunk => chunk) }
+
+// Barring collisions, signing, diffing and patching succeed, and give exactly the new data.
+pub fn round_trip<n, D: Digest + Copy>(
+  old_data: [u8],
+  new_data: [u8],
+  take hash: fn([u8]) -> [u8; n],
+  block_size: BlockSize,
+  digest: D,
+) -> List<u8> {
+  claim if signature_format.has_no_collision(hash, block_size, old_data, new_data)
+      and digest.value_after(new_data) is not none {
+    succeeds and result == new_data
+  }
+
+  signature_bytes = rolldelta.sign(old_data, hash, block_size)
+  proof signature_format.reads_back(hash, block_size, old_data)
+  delta_bytes = rolldelta.diff(signature_bytes, new_data, hash, digest)
+  prove every signature: Signature<n> {
+    if digest.value_after(new_data) is some(value)
+        and identical(signature.strong_hash(), old hash)
+        and signature_reader.contents(signature) == signature_format.read(old hash, signature_bytes)
+        and delta_bytes == differ.delta_of(signature, new_data, value)
+        and signature_format.has_no_collision(old hash, block_size, old_data, new_data) {
+      delta_format.rebuilds(delta_bytes, old_data, new_data, value)
+    }
+  } by {
+    differ.delta_rebuilds(signature, old_data, new_data, digest.value_after(new_data) else [])
+  }
+
+  rolldelta.patch(old_data, delta_bytes, digest)
+}
+
+// The sizes of the first chunks of each stream. One more chunk takes what's left.
+pub data Cuts {
+  old_data: List<Size>,
+  signature: List<Size>,
+  new_data: List<Size>,
+  delta: List<Size>,
+}
+
+// The same holds for the streams, however each of them is cut.
+pub fn round_trip_in_chunks<n, D: Digest + Copy>(
+  old_data: [u8],
+  new_data: [u8],
+  take hash: fn([u8]) -> [u8; n],
+  block_size: BlockSize,
+  digest: D,
+  cuts: Cuts,
+  max_fetch: FetchSize,
+) -> List<u8> {
+  claim if signature_format.has_no_collision(hash, block_size, old_data, new_data)
+      and digest.value_after(new_data) is not none {
+    succeeds and result == new_data
+  }
+
+  signature_bytes = sign_in_chunks(cut(old_data, cuts.old_data), hash, block_size)
+  proof signature_format.reads_back(hash, block_size, old_data)
+  signature = read_in_chunks(cut(signature_bytes, cuts.signature), hash)
+  spec signed = signature
+  delta_bytes = diff_in_chunks(signature, cut(new_data, cuts.new_data), digest)
+  proof if digest.value_after(new_data) is some(value) {
+    differ.delta_rebuilds(signed, old_data, new_data, value)
+  }
+
+  patch_in_chunks(old_data, cut(delta_bytes, cuts.delta), digest, max_fetch)
+}
+
+fn cut(bytes: [u8], sizes: [Size]) -> List<List<u8>> {
+  claim joined(result) == bytes
+
+  var chunks = List<List<u8>>(), rest = bytes
+  for size in sizes {
+    invariant joined(chunks) + rest == bytes
+
+    chunk = rest.first_items(size)
+    chunks.push(chunk)
+    rest = rest[chunk.size..]
+  }
+
+  chunks.push(rest)
+  chunks
+}
+
+// With SHA-256, a collision is the only condition.
+pub fn sha256_round_trip(old_data: [u8], new_data: [u8], block_size: BlockSize) -> List<u8> {
+  claim if signature_format.has_no_collision(sha256.sha256, block_size, old_data, new_data) {
+    succeeds and result == new_data
+  }
+
+  round_trip(old_data, new_data, sha256.sha256, block_size, Sha256.new())
+}
 
 // However the old data is cut, its signature is the one that `sign` claims to return.
 pub fn sign_in_chunks<n>(
@@ -34,6 +127,7 @@ pub fn read_in_chunks<n>(chunks: [List<u8>], take hash: fn([u8]) -> [u8; n]) -> 
     fails SignatureError {
   spec outcome = signature_format.read(old hash, joined(chunks))
   claim if succeeds { outcome == signature_reader.contents(result) }
+  claim if succeeds { identical(result.strong_hash(), hash) }
   claim if fails error { outcome == :refused(error) }
 
   var reader = SignatureReader.new(hash)

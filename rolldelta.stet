@@ -54,6 +54,17 @@ pub fn diff<n, D: Digest>(
   take new_digest: D,
 ) -> List<u8> fails SignatureError {
   claim terminates
+  claim if fails error {
+    signature_format.read(hash, signature_bytes) == :refused(error)
+  }
+
+  claim if succeeds and new_digest.value_after(new_data) is some(value) {
+    any signature: Signature<n> {
+      identical(signature.strong_hash(), hash)
+        and signature_reader.contents(signature) == signature_format.read(hash, signature_bytes)
+        and result == differ.delta_of(signature, new_data, value)
+    }
+  }
 
   var reader = SignatureReader.new(hash)
   reader.push(signature_bytes)

@@ -28,6 +28,11 @@ pub spec fn Decoded.error(self, digest: [u8]) -> PatchError? {
   }
 }
 
+// Whether `bytes` are a whole delta that turns `base` into `new_data`, and carries `digest`.
+pub spec fn rebuilds(bytes: [u8], base: [u8], new_data: [u8], digest: [u8]) -> Bool {
+  decode(base, bytes) == Decoded { written: new_data, ending: :digest(digest.size, digest) }
+}
+
 // Goes on from the start of an instruction.
 pub spec fn run(base: [u8], written: [u8], bytes: [u8]) -> Decoded {
   decreases 2 * bytes.size
@@ -129,8 +134,7 @@ pub spec fn contents(part: Part, base: [u8]) -> [u8] {
 // A delta is decoded as the data that its parts describe, and then its digest.
 pub proof fn decodes(parts: [Part], digest: [u8], base: [u8], new_data: [u8]) {
   require describe(parts, base, new_data), digest.size <= 1 << 56
-  claim decode(base, of(parts, digest))
-    == Decoded { written: new_data, ending: :digest(digest.size, digest) }
+  claim rebuilds(of(parts, digest), base, new_data, digest)
 
   ending = encoding(:digest(digest.size)) + digest
   runs_parts(parts, base, new_data, ending)

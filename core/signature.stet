@@ -71,6 +71,8 @@ internal spec fn Signature.all_blocks(self) -> [Block<n>] {
   if @short_block is some(short) { @blocks + [short] } else { @blocks }
 }
 
+pub spec fn Signature.strong_hash(self) -> fn([u8]) -> [u8; n] { @hash }
+
 // Whether this is the signature of `old_data`.
 pub spec fn Signature.is_of(self, old_data: [u8]) -> Bool {
   @old_size == old_data.size
