@@ -84,8 +84,6 @@ fn cut(bytes: [u8], sizes: [Size]) -> List<List<u8>> {
 
   var chunks = List<List<u8>>(), rest = bytes
   for size in sizes {
-    invariant joined(chunks) + rest == bytes
-
     chunk = rest.first_items(size)
     chunks.push(chunk)
     rest = rest[chunk.size..]

@@ -52,7 +52,6 @@ pub simd fn of_window(window: [u8]) -> u64 {
 
     proof group_weight(0)
     proof of_joined(window[..at], group)
-    prove window[..at] + group == window[..at + group_size]
     sum = sum *% weights[0] +% group_sum
     at += group_size
   }
@@ -87,10 +86,6 @@ pub proof fn rolls(bytes: [u8], at: Int, size: Int) {
     == of(bytes[at + 1..at + 1 + size])
 
   of_joined([bytes[at]], bytes[at + 1..at + size])
-  prove [bytes[at]] + bytes[at + 1..at + size] == bytes[at..at + size]
   prove of([bytes[at]]) == u64(bytes[at]) *% multiplier
   associates(u64(bytes[at]), multiplier, weight_of(size - 1))
-  prove of(bytes[at..at + size])
-    == u64(bytes[at]) *% weight_of(size) +% of(bytes[at + 1..at + size])
-  prove bytes[at + 1..at + 1 + size][..size - 1] == bytes[at + 1..at + size]
 }

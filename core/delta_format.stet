@@ -138,6 +138,4 @@ pub proof fn decodes(parts: [Part], digest: [u8], base: [u8], new_data: [u8]) {
 
   ending = encoding(:digest(digest.size)) + digest
   runs_parts(parts, base, new_data, ending)
-  runs_instruction(base, new_data, :digest(digest.size), digest)
-  prove of(parts, digest)[4..] == parts.flat_map(part => bytes_of(part)) + ending
 }

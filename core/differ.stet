@@ -109,7 +109,6 @@ pub fn Differ.push(edit self, chunk: [u8]) -> List<u8> {
   var rest = chunk
   while not rest.is_empty() {
     decreases (rest.size, @batch.size)
-    invariant @pushed() + rest == (old self).pushed() + chunk
     invariant if (old self).follows_plan() { @follows_plan() }
 
     piece = rest.first_items(@batch_size - @batch.size)
@@ -132,7 +131,6 @@ pub fn Differ.finish(take self) -> List<u8> {
   }
 
   @describe_batch()
-  spec searched = @progress()
   if search.ends_with_short_block(@signature, @batch) {
     short_size = @signature.old_size % @signature.block_size
     @writer.add_literal(@batch[..@batch.size - short_size])
@@ -141,11 +139,7 @@ pub fn Differ.finish(take self) -> List<u8> {
     @writer.add_literal(@batch)
   }
 
-  prove @writer.draft() == plan.finished(@signature, searched)
-  proof digest.adds_up(@digest, @first_digest, @described, @batch)
-  spec before = @digest
   @digest.add(@batch)
-  proof digest.adds_up(@digest, before, @batch, [])
   @writer.finish(@digest.value())
 }
 
@@ -160,7 +154,6 @@ fn Differ.describe_batch(edit self) {
   while done + size <= @batch.size {
     spec progress = plan.advanced((old self).progress(), done, @writer.draft(), @next_number)
 
-    invariant 0 <= done <= @batch.size and @writer.taken == old @writer.taken
     invariant plan.searched(@signature, progress)
       == plan.searched(@signature, (old self).progress())
 

@@ -30,9 +30,6 @@ pub spec fn has_added<D: Digest>(digest: D, start: D, bytes: [u8]) -> Bool {
 pub proof fn adds_up<D: Digest>(digest: D, start: D, bytes: [u8], more: [u8]) {
   require has_added(digest, start, bytes)
   claim digest.value_after(more) == start.value_after(bytes + more)
-
-  later = Later { bytes: more }
-  prove digest.value_after(later.bytes) == start.value_after(bytes + later.bytes)
 }
 
 // Only this module or std could write this line, so it's here for users.
@@ -53,10 +50,4 @@ pub Sha256 is Digest {
 pub proof fn adds_more<D: Digest>(digest: D, before: D, start: D, bytes: [u8], more: [u8]) {
   require has_added(before, start, bytes), has_added(digest, before, more)
   claim has_added(digest, start, bytes + more)
-
-  prove every later: Later {
-    digest.value_after(later.bytes) == start.value_after(bytes + more + later.bytes)
-  } by {
-    adds_up(before, start, bytes, more + later.bytes)
-  }
 }

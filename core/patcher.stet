@@ -146,7 +146,6 @@ pub fn Patcher.finish(take self) fails PatchError {
   }
 
   proof ends_here(self)
-  proof digest.adds_up(@digest, @first_digest, @written, [])
 
   match @state {
     :digest(0) => if @sent_digest != @digest.value() { fail :digest_mismatch }
@@ -183,7 +182,6 @@ fn Patcher.read_piece<D: Digest, E>(
   @pushed = proof_only(@pushed + piece)
   match take state {
     :magic(matched) => {
-      proof after_magic_byte(matched, piece[0])
       if piece[0] != delta.magic[matched] { return :failed(:not_a_delta) }
       if matched + 1 < delta.magic.size { :magic(matched + 1) } else { :instruction([]) }
     }

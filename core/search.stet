@@ -147,7 +147,9 @@ fn slide<n>(signature: Signature<n>, bytes: [u8], weight: u64) -> (Size, u64)? {
   var sums = [u64(0); group_size], at = 0
   while at + size < bytes.size {
     invariant at + size <= bytes.size and sum == checksum.of(bytes[at..at + size])
-    invariant every earlier in 0..at + 1 { not is_candidate(signature, bytes, earlier) }
+
+    // No window up to this one has been passed over by mistake.
+    invariant every earlier in 0..=at { not is_candidate(signature, bytes, earlier) }
 
     entering = bytes[at + size..].first_items(group_size)
     leaving = bytes[at..at + entering.size]
@@ -162,8 +164,6 @@ fn slide<n>(signature: Signature<n>, bytes: [u8], weight: u64) -> (Size, u64)? {
     }
 
     for i in 0..entering.size {
-      invariant every earlier in 0..at + i + 1 { not is_candidate(signature, bytes, earlier) }
-
       if signature.may_have_checksum(sums[i]) and signature.has_checksum(sums[i]) {
         return (at + i + 1, sums[i])
       }

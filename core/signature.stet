@@ -106,7 +106,6 @@ internal fn Signature.new(
   var filters = List.filled(bucket_count, u64(0)), bucket_starts = List<Size>()
   for position, number in order {
     invariant every start in bucket_starts { start <= position }
-    invariant filters.size == bucket_count
     invariant every done in 0..position { passes(filters, blocks[order[done]].checksum) }
     invariant bucket_starts.size
       == if position == 0 {

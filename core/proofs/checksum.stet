@@ -22,7 +22,6 @@ proof fn group_weight(i: Int) {
   require 0 <= i < group_size
   claim group_weights[i] == weight_of(group_size - i)
 
-  prove group_weights[group_size - 1] == multiplier
   prove every k in 1..group_size { group_weights[k - 1] == group_weights[k] *% multiplier }
 
   if i < group_size - 1 { group_weight(i + 1) }
@@ -34,7 +33,6 @@ proof fn next_in_group(group: [u8], i: Int) {
     == of(group[..i]) *% weight_of(group_size - i) +% u64(group[i]) *% group_weights[i]
 
   group_weight(i)
-  prove of(group[..i + 1]) == (of(group[..i]) +% u64(group[i])) *% multiplier
   associates(of(group[..i]) +% u64(group[i]), multiplier, weight_of(group_size - i - 1))
   distributes(of(group[..i]), u64(group[i]), weight_of(group_size - i))
 }

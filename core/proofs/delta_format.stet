@@ -61,9 +61,6 @@ pub proof fn reads_back(instruction: Instruction, later: [u8]) {
 proof fn runs_instruction(base: [u8], written: [u8], instruction: Instruction, rest: [u8]) {
   claim run(base, written, encoding(instruction) + rest)
     == perform(base, written, instruction, rest)
-
-  reads_back(instruction, rest)
-  prove (encoding(instruction) + rest)[encoding(instruction).size..] == rest
 }
 
 proof fn runs_parts(parts: [Part], base: [u8], new_data: [u8], rest: [u8]) {
@@ -74,7 +71,6 @@ proof fn runs_parts(parts: [Part], base: [u8], new_data: [u8], rest: [u8]) {
     earlier = parts[..parts.size - 1]
     written = earlier.flat_map(part => contents(part, base))
     runs_parts(earlier, base, written, bytes_of(last) + rest)
-    prove new_data == written + contents(last, base)
     if last is :copy_old(range) {
       runs_instruction(base, written, :copy_old(range.start, range.end - range.start), rest)
     }
@@ -82,7 +78,5 @@ proof fn runs_parts(parts: [Part], base: [u8], new_data: [u8], rest: [u8]) {
     if last is :literal(bytes) {
       runs_instruction(base, written, :literal(bytes.size), bytes + rest)
     }
-
-    prove run(base, written, bytes_of(last) + rest) == run(base, new_data, rest)
   }
 }

@@ -107,16 +107,6 @@ spec fn has_copied<D: Digest>(before: Patcher<D>, offset: Int, size: Int, now: P
   }
 }
 
-proof fn goes_on<D: Digest>(patcher: Patcher<D>, state: State, future: Future) {
-  require patcher.is_in_step(state), patcher.may_be_from(state, future.base)
-  claim patcher.expects(
-    state,
-    future.base,
-    future.bytes,
-    format.decode(future.base, patcher.pushed + future.bytes),
-  )
-}
-
 proof fn keeps_step<D: Digest>(
   before: Patcher<D>,
   state: State,
@@ -129,19 +119,6 @@ proof fn keeps_step<D: Digest>(
     state is not :failed(_)
   require now.pushed == before.pushed + piece
   claim now.is_in_step(next)
-
-  prove every future: Future {
-    if now.may_be_from(next, future.base) {
-      now.expects(
-        next,
-        future.base,
-        future.bytes,
-        format.decode(future.base, now.pushed + future.bytes),
-      )
-    }
-  } by {
-    goes_on(before, state, Future { base: future.base, bytes: piece + future.bytes })
-  }
 }
 
 proof fn stays_refused<D: Digest>(patcher: Patcher<D>, unread: [u8]) {
@@ -156,8 +133,6 @@ proof fn stays_refused<D: Digest>(patcher: Patcher<D>, unread: [u8]) {
         format.decode(future.base, patcher.pushed + unread + future.bytes),
       )
     }
-  } by {
-    goes_on(patcher, patcher.state, Future { base: future.base, bytes: unread + future.bytes })
   }
 }
 
@@ -166,21 +141,6 @@ proof fn ends_here<D: Digest>(patcher: Patcher<D>) {
     if patcher.was_served(base) {
       patcher.expects(patcher.state, base, [], format.decode(base, patcher.pushed))
     }
-  } by {
-    goes_on(patcher, patcher.state, Future { base, bytes: [] })
-  }
-}
-
-proof fn after_magic_byte(matched: MagicPosition, byte: u8) {
-  claim every future: Future {
-    format.decode(future.base, delta.magic[..matched] + ([byte] + future.bytes))
-      == if byte != delta.magic[matched] {
-        format.refused([], :not_a_delta)
-      } else if matched < 3 {
-        format.decode(future.base, delta.magic[..matched + 1] + future.bytes)
-      } else {
-        format.run(future.base, [], future.bytes)
-      }
   }
 }
 
@@ -196,7 +156,6 @@ proof fn after_instruction_byte(written: [u8], start: [u8], piece: [u8]) {
   } by {
     format.parses_alike(start, piece)
     format.parses_alike(start + piece, future.bytes)
-    prove (start + piece + future.bytes)[start.size + 1..] == future.bytes
   }
 }
 

@@ -7,9 +7,5 @@ proof fn passes_over<n>(signature: Signature<n>, bytes: [u8], at: Int, count: In
   claim first_match(signature, bytes, at, preferred)
     == first_match(signature, bytes, at + count, preferred)
 
-  if count > 0 {
-    passes_over(signature, bytes, at, count - 1, preferred)
-    prove not is_candidate(signature, bytes[at..], count - 1)
-    prove not is_candidate(signature, bytes, at + count - 1)
-  }
+  if count > 0 { passes_over(signature, bytes, at, count - 1, preferred) }
 }

@@ -12,11 +12,7 @@ pub proof fn one_more_block<n>(
   claim blocks_of(hash, block_size, start + block)
     == blocks_of(hash, block_size, start) + [block_of(hash, block)]
 
-  if not start.is_empty() {
-    one_more_block(hash, block_size, start[block_size..], block)
-    prove (start + block)[block_size..] == start[block_size..] + block
-    prove (start + block)[..block_size] == start[..block_size]
-  }
+  if not start.is_empty() { one_more_block(hash, block_size, start[block_size..], block) }
 }
 
 pub proof fn counts_blocks<n>(hash: fn([u8]) -> [u8; n], block_size: BlockSize, old_data: [u8]) {
