@@ -112,6 +112,7 @@ pub fn sign_in_chunks<n>(
 
   var signer = Signer.new(hash, block_size), output = List<u8>()
   for done, chunk in chunks {
+    invariant signer.is_in_step()
     invariant signer.pushed == joined(chunks[..done]) and signer.returned == output
 
     output += signer.push(chunk)
@@ -130,7 +131,7 @@ pub fn read_in_chunks<n>(chunks: [List<u8>], take hash: fn([u8]) -> [u8; n]) -> 
 
   var reader = SignatureReader.new(hash)
   for done, chunk in chunks {
-    invariant reader.pushed == joined(chunks[..done])
+    invariant reader.is_in_step() and reader.pushed == joined(chunks[..done])
 
     spec later = Later { bytes: joined(chunks[done + 1..]) }
     prove joined(chunks) == reader.pushed + chunk + later.bytes
@@ -152,7 +153,7 @@ pub fn diff_in_chunks<n, D: Digest>(
 
   var diffing = Differ.new(signature, digest), output = List<u8>()
   for done, chunk in chunks {
-    invariant diffing.follows_plan()
+    invariant diffing.is_in_step()
     invariant diffing.pushed() == joined(chunks[..done]) and diffing.returned() == output
 
     output += diffing.push(chunk)
@@ -176,6 +177,7 @@ pub fn patch_in_chunks<D: Digest>(
 
   var patching = Patcher.new(old_data.size, digest, max_fetch), new_data = List<u8>()
   for done, chunk in chunks {
+    invariant patching.is_in_step()
     invariant identical(patching.first_digest, old digest) and patching.was_served(old_data)
     invariant patching.pushed == joined(chunks[..done]) and patching.written == new_data
 

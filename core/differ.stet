@@ -27,9 +27,8 @@ pub unique type Differ<n, D: Digest> {
   described: ProofOnly<List<u8>> = proof_only([]),
 } where batch.size <= batch_size, signature.block_size <= batch_size
   claim @weight == checksum.weight_of(@signature.block_size)
-  claim has_added(@digest, @first_digest, @described)
   claim every pub method {
-    if (old self).follows_plan() { @follows_plan() }
+    if (old self).is_in_step() { @is_in_step() }
   }
 
 // All that `push` has taken, and all that it has returned.
@@ -37,8 +36,14 @@ pub spec fn Differ.pushed(self) -> [u8] { @described + @batch }
 pub spec fn Differ.returned(self) -> [u8] { @writer.taken }
 
 // This is true between calls.
-pub spec fn Differ.follows_plan(self) -> Bool {
-  @batch.size < @batch_size and @progress() == plan.after(@signature, @batch_size, @pushed())
+pub spec fn Differ.is_in_step(self) -> Bool {
+  @digest_is_of_described()
+    and @batch.size < @batch_size
+    and @progress() == plan.after(@signature, @batch_size, @pushed())
+}
+
+spec fn Differ.digest_is_of_described(self) -> Bool {
+  has_added(@digest, @first_digest, @described)
 }
 
 spec fn Differ.progress(self) -> Progress {
@@ -72,7 +77,7 @@ pub proof fn delta_rebuilds<n>(signature: Signature<n>, base: [u8], new_data: [u
 
 // `digest` shouldn't have had any bytes yet.
 pub fn Differ.new(take signature: Signature<n>, take digest: D) -> Differ<n, D> {
-  claim result.follows_plan()
+  claim result.is_in_step()
 
   // Each search starts by taking a block's checksum, and leaves up to a block for the next one.
   // This size keeps that a small part of the work.
@@ -109,10 +114,10 @@ pub fn Differ.push(edit self, chunk: [u8]) -> List<u8> {
   var rest = chunk
   while not rest.is_empty() {
     decreases (rest.size, @batch.size)
-    invariant if (old self).follows_plan() { @follows_plan() }
+    invariant if (old self).is_in_step() { @is_in_step() }
 
     piece = rest.first_items(@batch_size - @batch.size)
-    proof if @follows_plan() { plan.takes_piece(@signature, @batch_size, @pushed(), piece) }
+    proof if @is_in_step() { plan.takes_piece(@signature, @batch_size, @pushed(), piece) }
     @batch.extend(piece)
     rest = rest[piece.size..]
     if @batch.size == @batch_size { @describe_batch() }
@@ -126,7 +131,7 @@ pub fn Differ.finish(take self) -> List<u8> {
   claim terminates
 
   // The delta is a function of the new data, so it can't depend on the chunks.
-  claim if @follows_plan() and @first_digest.value_after(@pushed()) is some(value) {
+  claim if @is_in_step() and @first_digest.value_after(@pushed()) is some(value) {
     @returned() + result == format.of(plan.parts(@signature, @batch_size, @pushed()), value)
   }
 
@@ -148,6 +153,7 @@ fn Differ.describe_batch(edit self) {
   claim @batch.size < @signature.block_size
   claim @progress() == plan.searched(@signature, (old self).progress())
   claim @pushed() == (old self).pushed(), @returned() == (old self).returned()
+  claim if (old self).digest_is_of_described() { @digest_is_of_described() }
 
   size = @signature.block_size
   var done = 0

@@ -48,6 +48,6 @@ pub Sha256 is Digest {
 }
 
 pub proof fn adds_more<D: Digest>(digest: D, before: D, start: D, bytes: [u8], more: [u8]) {
-  require has_added(before, start, bytes), has_added(digest, before, more)
-  claim has_added(digest, start, bytes + more)
+  require has_added(digest, before, more)
+  claim if has_added(before, start, bytes) { has_added(digest, start, bytes + more) }
 }

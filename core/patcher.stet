@@ -51,9 +51,16 @@ pub unique type Patcher<D: Digest> {
   pub readonly written: ProofOnly<List<u8>> = proof_only([]),
   fetched: ProofOnly<List<Fetched>> = proof_only([]),
 }
-  claim has_added(@digest, @first_digest, @written)
-  claim @fits(@state)
-  claim @is_in_step(@state)
+  claim every pub method {
+    if (old self).is_in_step() { @is_in_step() }
+  }
+
+// This is true between calls.
+pub spec fn Patcher.is_in_step(self) -> Bool {
+  @digest_is_of_written() and @fits(@state) and @resumes_in(@state)
+}
+
+spec fn Patcher.digest_is_of_written(self) -> Bool { has_added(@digest, @first_digest, @written) }
 
 // Whether every fetch so far has returned its range of `base`, and no write has failed.
 pub spec fn Patcher.was_served(self, base: [u8]) -> Bool {
@@ -84,6 +91,8 @@ pub fn Patcher.new(
   take digest: D,
   max_fetch: FetchSize = default_max_fetch,
 ) -> Patcher<D> {
+  claim result.is_in_step()
+
   Patcher { old_size, max_fetch, first_digest: proof_only(digest), digest }
 }
 
@@ -104,13 +113,16 @@ pub fn Patcher.push<D: Digest, E>(
   claim if succeeds { @pushed == old @pushed + chunk }
 
   // It only refuses a delta early if no later bytes could change the outcome.
-  claim if fails PatchError(error) { @is_hopeless(old @pushed + chunk, error) }
+  claim if (old self).is_in_step() and fails PatchError(error) {
+    @is_hopeless(old @pushed + chunk, error)
+  }
 
   var rest = chunk
   while not rest.is_empty() and @state is not :failed(_) {
     decreases rest.size
     invariant @pushed + rest == old @pushed + chunk
     invariant if old @state is :failed(_) { @state is :failed(_) }
+    invariant if (old self).is_in_step() { @is_in_step() }
 
     // If `fetch` or `write` fails part of the way through, this is the state that's left.
     state = replace(edit @state, :failed(:interrupted))
@@ -119,11 +131,11 @@ pub fn Patcher.push<D: Digest, E>(
     spec before = self
     spec earlier = state
     next = @read_piece(state, piece, fetch, write)
-    proof keeps_step(before, earlier, piece, self, next)
+    proof if (old self).is_in_step() { keeps_step(before, earlier, piece, self, next) }
     @state = next
   }
 
-  proof stays_refused(self, rest)
+  proof if @is_in_step() { stays_refused(self, rest) }
   if @state is :failed(error) { fail error }
 }
 
@@ -133,19 +145,19 @@ pub fn Patcher.finish(take self) fails PatchError {
   claim succeeds == (@state == :digest(0) and @sent_digest == @digest.value())
 
   // That's the digest of exactly what was written, and the delta's last bytes are that digest.
-  claim if succeeds and @first_digest.value_after(@written) is some(value) {
+  claim if @is_in_step() and succeeds and @first_digest.value_after(@written) is some(value) {
     ends_with(@pushed, value)
   }
 
   // The outcome is a function of the delta and the old data, so it can't depend on the chunks.
   claim every base: List<u8> {
-    if @was_served(base) {
+    if @is_in_step() and @was_served(base) {
       (if succeeds { @ends_as(format.decode(base, @pushed), none) })
         and (if fails error { @ends_as(format.decode(base, @pushed), error) })
     }
   }
 
-  proof ends_here(self)
+  proof if @is_in_step() { ends_here(self) }
 
   match @state {
     :digest(0) => if @sent_digest != @digest.value() { fail :digest_mismatch }
@@ -172,12 +184,13 @@ fn Patcher.read_piece<D: Digest, E>(
   write: fn([u8]) fails E,
 ) -> State fails E {
   require 1 <= piece.size <= wanted_size(state)
-  proved require @state == :failed(:interrupted), state is not :failed(_)
-  proved require @fits(state)
 
   claim @state == old @state, @pushed == old @pushed + piece
-  claim if succeeds { @fits(result) }
-  claim if succeeds { has_read(old self, state, piece, self, result) }
+  claim if (old self).digest_is_of_written() { @digest_is_of_written() }
+  claim if succeeds and (old self).fits(state) { @fits(result) }
+  claim if succeeds and (old self).fits(state) and state is not :failed(_) {
+    has_read(old self, state, piece, self, result)
+  }
 
   @pushed = proof_only(@pushed + piece)
   match take state {
@@ -186,7 +199,7 @@ fn Patcher.read_piece<D: Digest, E>(
       if matched + 1 < delta.magic.size { :magic(matched + 1) } else { :instruction([]) }
     }
     :instruction(start) => {
-      proof after_instruction_byte(@written, start, piece)
+      proof if format.parsed(start) == :partial { after_instruction_byte(@written, start, piece) }
       bytes = take start + piece
       match delta.parse(bytes) {
         :partial => :instruction(bytes)
@@ -214,10 +227,11 @@ fn Patcher.start<D: Digest, E>(
   fetch: fn(Size, Size) -> List<u8>? fails E,
   write: fn([u8]) fails E,
 ) -> State fails E {
-  proved require @state == :failed(:interrupted), @sent_digest.is_empty()
-
   claim @state == old @state, @pushed == old @pushed
-  claim if succeeds { has_started(old self, instruction, self, result) }
+  claim if (old self).digest_is_of_written() { @digest_is_of_written() }
+  claim if succeeds and old @sent_digest.is_empty() {
+    has_started(old self, instruction, self, result)
+  }
 
   match instruction {
     :copy_old(offset, size) => {
@@ -226,6 +240,7 @@ fn Patcher.start<D: Digest, E>(
       while done < size {
         decreases size - done
         invariant 0 <= done <= size and has_copied(old self, offset, done, self)
+        invariant if (old self).digest_is_of_written() { @digest_is_of_written() }
 
         piece_size = min(size - done, @max_fetch)
         piece = @fetch_range(offset + done, piece_size, fetch) else return :failed(:bad_fetch)
@@ -260,8 +275,6 @@ fn Patcher.fetch_range<D: Digest, E>(
   // No delta can ask for what's outside the old data, or for too much at once.
   proved require offset + size <= @old_size, 1 <= size <= @max_fetch
 
-  proved require @state == :failed(:interrupted)
-
   bytes = try fetch(offset, size)
   @fetched = proof_only(@fetched + [Fetched { offset, bytes }])
   if bytes.size == size { bytes } else { none }
@@ -269,7 +282,8 @@ fn Patcher.fetch_range<D: Digest, E>(
 
 // All output goes through here, so the digest covers exactly what's written.
 fn Patcher.emit<D: Digest, E>(edit self, bytes: [u8], write: fn([u8]) fails E) fails E {
-  proved require @state == :failed(:interrupted)
+  claim @written == old @written + bytes
+  claim if (old self).digest_is_of_written() { @digest_is_of_written() }
 
   @digest.add(bytes)
   proof digest.adds_more(@digest, old @digest, @first_digest, @written, bytes)

@@ -32,14 +32,18 @@ pub unique type SignatureReader<n> {
 
   // All that `push` has taken.
   pub readonly pushed: ProofOnly<List<u8>> = proof_only([]),
-}
-  claim @partial_field.is_empty()
-    or (@state is :reading(field) and @partial_field.size < size_of<n>(field))
-  claim @blocks.is_empty() or not is_in_header(@state)
-  claim is_in_step(@hash, @pushed, @state, @block_size, @blocks, @partial_field)
+} where partial_field.size <= if state is :reading(field) { size_of<n>(field) } else { 0 }
+  claim every pub method {
+    if (old self).is_in_step() { @is_in_step() }
+  }
+
+// This is true between calls.
+pub spec fn SignatureReader.is_in_step(self) -> Bool { @is_in_step_before([]) }
 
 // `hash` has to be the function that the Signer had.
 pub fn SignatureReader.new(take hash: fn([u8]) -> [u8; n]) -> SignatureReader<n> {
+  claim result.is_in_step()
+
   SignatureReader { hash }
 }
 
@@ -49,37 +53,44 @@ pub fn SignatureReader.push(edit self, chunk: [u8]) fails SignatureError {
   claim @pushed == old @pushed + chunk
 
   // It only fails early if no later bytes could change the outcome.
-  claim if fails error {
+  claim if (old self).is_in_step() and fails error {
     every later: Later { format.read(@hash, @pushed + later.bytes) == :refused(error) }
   }
 
   @pushed = proof_only(@pushed + chunk)
-  prove every later: Later {
-    format.read(@hash, @pushed + later.bytes)
-      == resumed(@hash, @state, @block_size, @blocks, @partial_field + chunk + later.bytes)
+  prove if (old self).is_in_step() {
+    every later: Later {
+      format.read(@hash, @pushed + later.bytes) == @outcome(chunk + later.bytes)
+    }
   } by {
-    goes_on(@hash, old @pushed, @state, @block_size, @blocks, @partial_field, Later {
-      bytes: chunk + later.bytes,
-    })
+    takes_in(old self, chunk)
   }
 
   var rest = chunk
   while not rest.is_empty() {
-    invariant @blocks.is_empty() or not is_in_header(@state)
-    invariant is_in_step(@hash, @pushed, @state, @block_size, @blocks, @partial_field + rest)
+    invariant if (old self).is_in_step() { @is_in_step_before(rest) }
 
     :reading(field) = @state else {
       if @state is :complete(_) { @state = :failed(:damaged) }
       break
     }
 
-    spec unread = @partial_field + rest
+    spec before = self
+    spec unread = rest
     piece = rest.first_items(size_of<n>(field) - @partial_field.size)
     @partial_field.extend(piece)
     rest = rest[piece.size..]
-    prove @partial_field + rest == unread
+    prove @partial_field + rest == before.partial_field + unread
     if @partial_field.size == size_of<n>(field) {
+      spec filled = self
       @state = read_field(field, @partial_field.take(), @hash, edit @block_size, edit @blocks)
+      proof if (old self).is_in_step() { keeps_step(filled, self, rest) }
+    }
+
+    prove if (old self).is_in_step() {
+      every later: Later {
+        @outcome(rest + later.bytes) == before.outcome(unread + later.bytes)
+      }
     }
   }
 
@@ -91,12 +102,12 @@ pub fn SignatureReader.finish(take self) -> Signature<n> fails SignatureError {
   claim terminates
 
   // The outcome is a function of the bytes, so it can't depend on the chunks.
-  claim if fails error { format.read(@hash, @pushed) == :refused(error) }
-  claim if succeeds {
+  claim if @is_in_step() and fails error { format.read(@hash, @pushed) == :refused(error) }
+  claim if @is_in_step() and succeeds {
     format.read(@hash, @pushed) == contents(result) and identical(result.hash, @hash)
   }
 
-  proof goes_on(@hash, @pushed, @state, @block_size, @blocks, @partial_field, Later { bytes: [] })
+  proof if @is_in_step() { goes_on(self, Later { bytes: [] }) }
   match @state {
     :reading(_) => fail :truncated
     :failed(error) => fail error
@@ -130,12 +141,13 @@ fn read_field<n>(
   edit blocks: List<Block<n>>,
 ) -> State {
   require bytes.size == size_of<n>(field)
-  proved require blocks.is_empty() or not is_in_header(:reading(field))
 
-  claim blocks.is_empty() or not is_in_header(result)
-  claim every later: Later {
-    resumed(hash, :reading(field), old block_size, old blocks, bytes + later.bytes)
-      == resumed(hash, result, block_size, blocks, later.bytes)
+  claim if is_in_header(result) { is_in_header(:reading(field)) and blocks == old blocks }
+  claim if (old blocks).is_empty() or not is_in_header(:reading(field)) {
+    every later: Later {
+      resumed(hash, :reading(field), old block_size, old blocks, bytes + later.bytes)
+        == resumed(hash, result, block_size, blocks, later.bytes)
+    }
   }
 
   match field {

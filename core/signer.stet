@@ -25,13 +25,17 @@ pub unique type Signer<n> {
   pub readonly pushed: ProofOnly<List<u8>> = proof_only([]),
   pub readonly returned: ProofOnly<List<u8>> = proof_only([]),
 } where partial_block.size < block_size
-  // Between calls, it holds no more of the signature than its header.
-  claim @output.size <= 12 + n
+  claim every pub method {
+    if (old self).is_in_step() { @is_in_step() }
+  }
 
-  claim @old_size == @pushed.size
-  claim @partial_block == @pushed[@pushed.size - @pushed.size % @block_size..]
-  claim @returned + @output
-    == signed_so_far(@hash, @block_size, @pushed[..@pushed.size - @partial_block.size])
+// This is true between calls.
+pub spec fn Signer.is_in_step(self) -> Bool {
+  @old_size == @pushed.size
+    and @partial_block == @pushed[@pushed.size - @pushed.size % @block_size..]
+    and @returned + @output
+      == signed_so_far(@hash, @block_size, @pushed[..@pushed.size - @partial_block.size])
+}
 
 spec fn signed_so_far<n>(hash: fn([u8]) -> [u8; n], block_size: BlockSize, bytes: [u8]) -> [u8] {
   format.header(hash, block_size) + format.entries(format.blocks_of(hash, block_size, bytes))
@@ -42,6 +46,8 @@ pub fn Signer.new(
   take hash: fn([u8]) -> [u8; n],
   block_size: BlockSize = default_block_size,
 ) -> Signer<n> {
+  claim result.is_in_step()
+
   var output = copy magic
   output.put_le32(u32(block_size))
   output.put_le32(u32(n))
@@ -54,15 +60,21 @@ pub fn Signer.push(edit self, chunk: [u8]) -> List<u8> {
   claim terminates
   claim @pushed == old @pushed + chunk, @returned == old @returned + result
 
+  // It holds none of the signature between calls.
+  claim @output.is_empty()
+
   @old_size = Size.of(@old_size + chunk.size) else panic("the old data is over 2^56 bytes")
 
-  spec var done = @pushed[..@pushed.size - @partial_block.size]
+  spec var done = @pushed[..@pushed.size - @pushed.size % @block_size]
   @pushed = proof_only(@pushed + chunk)
 
   var rest = chunk
   while @partial_block.size + rest.size >= @block_size {
-    invariant done + @partial_block + rest == @pushed and done.size % @block_size == 0
-    invariant @returned + @output == signed_so_far(@hash, @block_size, done)
+    invariant done.size % @block_size == 0
+    invariant if (old self).is_in_step() { done + @partial_block + rest == @pushed }
+    invariant if (old self).is_in_step() {
+      @returned + @output == signed_so_far(@hash, @block_size, done)
+    }
 
     missing = @block_size - @partial_block.size
     spec block = @partial_block + rest[..missing]
@@ -87,10 +99,10 @@ pub fn Signer.finish(take self) -> List<u8> {
   claim terminates
 
   // The signature is a function of the data, so it can't depend on the chunks.
-  claim @returned + result == format.of(@hash, @block_size, @pushed)
+  claim if @is_in_step() { @returned + result == format.of(@hash, @block_size, @pushed) }
 
-  spec done = @pushed[..@pushed.size - @partial_block.size]
-  prove done + @partial_block == @pushed
+  spec done = @pushed[..@pushed.size - @pushed.size % @block_size]
+  prove if @is_in_step() { done + @partial_block == @pushed }
   proof if not @partial_block.is_empty() {
     format.one_more_block(@hash, @block_size, done, @partial_block)
   }
@@ -103,8 +115,9 @@ pub fn Signer.finish(take self) -> List<u8> {
 }
 
 fn put_block<n>(edit output: List<u8>, block: [u8], hash: fn([u8]) -> [u8; n]) {
-  proved require block.size <= 1 << 24
-  claim output == old output + format.entry(format.block_of(hash, block))
+  claim if block.size <= 1 << 24 {
+    output == old output + format.entry(format.block_of(hash, block))
+  }
 
   output.push(block_tag)
   output.put_le64(checksum.of_window(block))

@@ -51,7 +51,7 @@ spec fn Patcher.may_be_from(self, state: State, base: [u8]) -> Bool {
 }
 
 // Whatever comes later, going on from this state gives the outcome of decoding it all at once.
-spec fn Patcher.is_in_step(self, state: State) -> Bool {
+spec fn Patcher.resumes_in(self, state: State) -> Bool {
   every future: Future {
     if @may_be_from(state, future.base) {
       @expects(state, future.base, future.bytes, format.decode(future.base, @pushed + future.bytes))
@@ -114,14 +114,15 @@ proof fn keeps_step<D: Digest>(
   now: Patcher<D>,
   next: State,
 ) {
-  require before.is_in_step(state),
+  require before.resumes_in(state),
     has_read(before, state, piece, now, next),
     state is not :failed(_)
   require now.pushed == before.pushed + piece
-  claim now.is_in_step(next)
+  claim now.resumes_in(next)
 }
 
 proof fn stays_refused<D: Digest>(patcher: Patcher<D>, unread: [u8]) {
+  require patcher.is_in_step()
   claim if patcher.state is :failed(error) { patcher.is_hopeless(patcher.pushed + unread, error) }
 
   prove every future: Future {
@@ -137,6 +138,7 @@ proof fn stays_refused<D: Digest>(patcher: Patcher<D>, unread: [u8]) {
 }
 
 proof fn ends_here<D: Digest>(patcher: Patcher<D>) {
+  require patcher.is_in_step()
   claim every base: List<u8> {
     if patcher.was_served(base) {
       patcher.expects(patcher.state, base, [], format.decode(base, patcher.pushed))
@@ -179,7 +181,7 @@ pub proof fn was_refused<D: Digest>(
   later: [u8],
   error: PatchError,
 ) {
-  require patcher.was_served(base), patcher.is_hopeless(start, error)
+  require patcher.is_in_step(), patcher.was_served(base), patcher.is_hopeless(start, error)
 
   spec decoded = format.decode(base, start + later)
   claim if patcher.first_digest.value_after(decoded.written) is some(value) {

@@ -20,33 +20,44 @@ spec fn resumed<n>(
   }
 }
 
+spec fn SignatureReader.outcome(self, bytes: [u8]) -> Outcome<n> {
+  resumed(@hash, @state, @block_size, @blocks, @partial_field + bytes)
+}
+
 // Whatever comes later, going on from this state gives the outcome of reading it all at once.
-spec fn is_in_step<n>(
-  hash: fn([u8]) -> [u8; n],
-  pushed: [u8],
-  state: State,
-  block_size: BlockSize,
-  blocks: [Block<n>],
-  unread: [u8],
-) -> Bool {
-  every later: Later {
-    format.read(hash, pushed + later.bytes)
-      == resumed(hash, state, block_size, blocks, unread + later.bytes)
-  }
+// `unread` is what has been pushed and not yet looked at.
+spec fn SignatureReader.is_in_step_before(self, unread: [u8]) -> Bool {
+  (@partial_field.is_empty()
+      or (@state is :reading(field) and @partial_field.size < size_of<n>(field)))
+    and (@blocks.is_empty() or not is_in_header(@state))
+    and every later: Later {
+      format.read(@hash, @pushed + later.bytes) == @outcome(unread + later.bytes)
+    }
 }
 
 spec fn is_in_header(state: State) -> Bool { state is :reading(:magic | :sizes | :hash_of_magic) }
 
-proof fn goes_on<n>(
-  hash: fn([u8]) -> [u8; n],
-  pushed: [u8],
-  state: State,
-  block_size: BlockSize,
-  blocks: [Block<n>],
-  unread: [u8],
-  later: Later,
-) {
-  require is_in_step(hash, pushed, state, block_size, blocks, unread)
-  claim format.read(hash, pushed + later.bytes)
-    == resumed(hash, state, block_size, blocks, unread + later.bytes)
+proof fn goes_on<n>(reader: SignatureReader<n>, later: Later) {
+  require reader.is_in_step()
+  claim format.read(reader.hash, reader.pushed + later.bytes) == reader.outcome(later.bytes)
+}
+
+proof fn takes_in<n>(reader: SignatureReader<n>, chunk: [u8]) {
+  require reader.is_in_step()
+  claim every later: Later {
+    format.read(reader.hash, reader.pushed + chunk + later.bytes)
+      == reader.outcome(chunk + later.bytes)
+  } by {
+    goes_on(reader, Later { bytes: chunk + later.bytes })
+  }
+}
+
+proof fn keeps_step<n>(before: SignatureReader<n>, now: SignatureReader<n>, unread: [u8]) {
+  require every later: Later { now.outcome(later.bytes) == before.outcome(later.bytes) }
+  claim every later: Later {
+    now.outcome(unread + later.bytes) == before.outcome(unread + later.bytes)
+  } by {
+    all = Later { bytes: unread + later.bytes }
+    prove now.outcome(all.bytes) == before.outcome(all.bytes)
+  }
 }
