@@ -1,4 +1,5 @@
-// The delta format for claims, written from README.md and not from the code.
+// The delta format of README.md, for claims. It shares no code with the Writer or the Patcher, so
+// that a slip in one of those can't change it too.
 part proofs/delta_format
 
 import leb128

@@ -55,26 +55,6 @@ pub spec fn delta_of<n>(signature: Signature<n>, new_data: [u8], digest: [u8]) -
   format.of(plan.parts(signature, 2 * signature.block_size + (1 << 16), new_data), digest)
 }
 
-pub proof fn delta_rebuilds<n>(signature: Signature<n>, base: [u8], new_data: [u8], digest: [u8]) {
-  spec bytes = delta_of(signature, new_data, digest)
-
-  require new_data.size <= 1 << 56
-
-  claim if signature.is_of(base)
-      and signature.has_no_collision(base, new_data)
-      and bytes.size <= 1 << 56 {
-    format.rebuilds(bytes, base, new_data, digest)
-  }
-
-  if signature.is_of(base)
-      and signature.has_no_collision(base, new_data)
-      and digest.size <= 1 << 56 {
-    batch_size = 2 * signature.block_size + (1 << 16)
-    plan.is_exact(signature, batch_size, base, new_data)
-    format.decodes(plan.parts(signature, batch_size, new_data), digest, base, new_data)
-  }
-}
-
 // `digest` shouldn't have had any bytes yet.
 pub fn Differ.new(take signature: Signature<n>, take digest: D) -> Differ<n, D> {
   claim result.is_in_step()
@@ -181,4 +161,25 @@ fn Differ.describe_batch(edit self) {
   proof digest.adds_more(@digest, old @digest, @first_digest, @described, @batch[..done])
   @described = proof_only(@described + @batch[..done])
   @batch.remove_range(0, done)
+}
+
+// Barring collisions, a Differ's delta turns the signed data into the new data.
+pub proof fn delta_rebuilds<n>(signature: Signature<n>, base: [u8], new_data: [u8], digest: [u8]) {
+  spec bytes = delta_of(signature, new_data, digest)
+
+  require new_data.size <= 1 << 56
+
+  claim if signature.is_of(base)
+      and signature.has_no_collision(base, new_data)
+      and bytes.size <= 1 << 56 {
+    format.rebuilds(bytes, base, new_data, digest)
+  }
+
+  if signature.is_of(base)
+      and signature.has_no_collision(base, new_data)
+      and digest.size <= 1 << 56 {
+    batch_size = 2 * signature.block_size + (1 << 16)
+    plan.is_exact(signature, batch_size, base, new_data)
+    format.decodes(plan.parts(signature, batch_size, new_data), digest, base, new_data)
+  }
 }

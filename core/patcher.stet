@@ -45,7 +45,7 @@ pub unique type Patcher<D: Digest> {
   state: State = :magic(0),
   sent_digest: List<u8> = [],
 
-  // The digest as it was given, all that `push` has taken, and all that it has passed to `write`.
+  // The digest as it was given, and all that `push` has taken, written and fetched.
   pub readonly first_digest: ProofOnly<D>,
   pub readonly pushed: ProofOnly<List<u8>> = proof_only([]),
   pub readonly written: ProofOnly<List<u8>> = proof_only([]),

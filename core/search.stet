@@ -8,6 +8,7 @@ import ./signature { Block, Signature, any_has_checksum, chosen_block }
 // right after them. Otherwise less than a block is left.
 pub data Found { skipped: Size, number: Size? }
 
+// A Found as claims see it.
 pub spec data Match { skipped: Int, number: Int? }
 
 // What the search has to find from `at` on. It tries one window at a time against every block.

@@ -1,4 +1,5 @@
-// The signature format for claims, written from README.md and not from the code.
+// The signature format of README.md, for claims. It shares no code with the Signer or the reader,
+// so that a slip in one of those can't change it too.
 part proofs/signature_format
 
 import ./checksum
