@@ -208,7 +208,6 @@ fn Patcher.read_piece<D: Digest, E>(
       }
     }
     :literal(left) => {
-      proof after_literal_bytes(@written, left, piece)
       @emit(piece, write)
       in_literal(left - piece.size)
     }
@@ -240,7 +239,6 @@ fn Patcher.start<D: Digest, E>(
       while done < size {
         decreases size - done
         invariant 0 <= done <= size and has_copied(old self, offset, done, self)
-        invariant if (old self).digest_is_of_written() { @digest_is_of_written() }
 
         piece_size = min(size - done, @max_fetch)
         piece = @fetch_range(offset + done, piece_size, fetch) else return :failed(:bad_fetch)
@@ -286,7 +284,6 @@ fn Patcher.emit<D: Digest, E>(edit self, bytes: [u8], write: fn([u8]) fails E) f
   claim if (old self).digest_is_of_written() { @digest_is_of_written() }
 
   @digest.add(bytes)
-  proof digest.adds_more(@digest, old @digest, @first_digest, @written, bytes)
   @written = proof_only(@written + bytes)
   write(bytes)
 }

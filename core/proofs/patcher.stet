@@ -161,18 +161,6 @@ proof fn after_instruction_byte(written: [u8], start: [u8], piece: [u8]) {
   }
 }
 
-proof fn after_literal_bytes(written: [u8], left: Size, piece: [u8]) {
-  require piece.size <= left
-  claim every future: Future {
-    format.perform(future.base, written, :literal(left), piece + future.bytes)
-      == if piece.size == left {
-        format.run(future.base, written + piece, future.bytes)
-      } else {
-        format.perform(future.base, written + piece, :literal(left - piece.size), future.bytes)
-      }
-  }
-}
-
 // What an early refusal means for the whole delta.
 pub proof fn was_refused<D: Digest>(
   patcher: Patcher<D>,

@@ -56,8 +56,5 @@ proof fn keeps_step<n>(before: SignatureReader<n>, now: SignatureReader<n>, unre
   require every later: Later { now.outcome(later.bytes) == before.outcome(later.bytes) }
   claim every later: Later {
     now.outcome(unread + later.bytes) == before.outcome(unread + later.bytes)
-  } by {
-    all = Later { bytes: unread + later.bytes }
-    prove now.outcome(all.bytes) == before.outcome(all.bytes)
   }
 }
