@@ -62,21 +62,30 @@ A block is 1 byte to 16 MiB. Each takes 9 + n bytes in a signature, and about 24
 On one core of a Xeon, with SHA-256 and 2 GiB files, the demo signs and patches at about 900 MB/s in 13 MB of memory. It diffs in about 30 MB, at 550 MB/s where the data is unchanged and 185 MB/s where nothing matches.
 
 ## What's proved
-- No signature, delta or data makes an index or a sum in this package go out of range. The one explicit panic is for signing over 2^56 bytes.
-- A Patcher's `finish` succeeds exactly when the delta has been read to its end and the digest that it carried equals the Patcher's own. It can't succeed after any `push` has failed. Reading that digest out of the delta is only tested, and so is that the Patcher's own covers just what it wrote.
-- A Patcher only fetches within `old_size`, and at most `max_fetch` bytes at a time.
-- The search only reports a match where the new bytes have that block's strong hash. Turning matches into instructions is only tested.
-- Each instruction is parsed as it was written.
-- Signing, reading a signature and diffing always end.
-- A Signer keeps less than a block of data between calls, and a Differ at most its buffer's size.
+[proved.stet](proved.stet) has the laws about whole streams.
 
-The proofs are checked for SHA-256 and for sample hash sizes and digests, and suppose that your own functions return.
+- **Signing, diffing and patching succeed and give exactly the new data,** unless some new bytes have an old block's strong hash and aren't that block. That holds in memory, and however each of the four streams is cut.
+- **Chunks change nothing.** The signature and the delta are the same bytes, and a reader or a Patcher gives the same result or the same error, whatever `max_fetch` is. For a Patcher, that's if each fetch returns its range of one unchanging base and no write fails.
+- **A rebuild only succeeds if the delta ends with the digest of exactly what was written,** whatever the delta and the base are. It can't succeed after any `push` has failed.
+- Signatures and deltas are written and read as the formats below say, and a malformed one is refused.
+- The search finds the first full block that's there, and only passes one over within an eighth of a block after a window that has a block's checksum but not its hash. That covers the fast checksum, rolling it, the index and its filter. A Differ sends each match as a copy.
+- No signature, delta or data makes an index or a sum in this package go out of range. The one explicit panic is for signing over 2^56 bytes.
+- A Patcher only fetches within `old_size`, and at most `max_fetch` bytes at a time.
+- After a `push`, a Signer holds less than a block of data and a Differ at most its buffer's size, and neither holds any output.
+- `sign`, `diff` and `patch` always end, and so does each `push` and `finish`.
+
+### Where the proofs stop
+- They're checked for SHA-256, and for any hash of 1, 3 or 16 bytes. They suppose that your own functions return, and that std keeps its claims.
+- The round trip, the delta's bytes, a Patcher's errors and the digest of what was written are proved for `Sha256`, and for any digest whose value doesn't depend on where its input is cut. A digest says that by the optional `value_after` in [core/digest.stet](core/digest.stet). Nothing checks it of one that leaves that out, as the example above does.
+- That a Patcher passes `fetch` and `write` the right things is proved for functions that work in memory. The demo's use of files is only tested.
+- They say nothing of how well a hash or a digest resists collisions, or of how small a delta is.
 
 ## What's only tested
-- A delta rebuilds the new data exactly, and a wrong base or a damaged delta is refused unless it gives that same data.
-- Chunks never change a signature, a delta or a result.
-- Every block that's there is found, as a slow model without checksums finds it, and the fast checksum equals the plain one.
-- test/large.py runs the demo on an image of over 4 GiB, and on a signature that's meant to stall it. Total memory was measured by hand.
+- Total memory. tests/memory.tests passes 8 MiB or more through a Signer, a Differ and a Patcher, each under a limit of 1 MiB. The memory that a large signature takes was measured by hand.
+- Unchanged data is one copy, and only the edges of a change are sent again.
+- With a real digest, a wrong base or a damaged delta is refused unless it gives the new data.
+- test/large.py runs the demo on an image of over 4 GiB, and on a signature that's meant to stall it.
+- test/importer.py proves and runs a program that imports the package with its own hash and digest.
 
 ## Formats
 Fixed-width numbers are little-endian, and a varint is unsigned LEB128.
