@@ -75,7 +75,7 @@ On one core of a Xeon, with SHA-256 and 2 GiB files, the demo signs and patches 
 - `sign`, `diff` and `patch` always end, and so does each `push` and `finish`.
 
 ### Where the proofs stop
-- They're checked for SHA-256, and for any hash of 1, 3 or 16 bytes. They suppose that your own functions return, and that std keeps its claims.
+- They're checked for SHA-256, and for sample hash sizes of 1, 3 and 16 bytes. They suppose that your own functions return, and that std keeps its claims.
 - The round trip, the delta's bytes, a Patcher's errors and the digest of what was written are proved for `Sha256`, and for any digest whose value doesn't depend on where its input is cut. A digest says that by the optional `value_after` in [core/digest.stet](core/digest.stet). Nothing checks it of one that leaves that out, as the example above does.
 - That a Patcher passes `fetch` and `write` the right things is proved for functions that work in memory. The demo's use of files is only tested.
 - They say nothing of how well a hash or a digest resists collisions, or of how small a delta is.

@@ -102,6 +102,20 @@ pub fn sha256_round_trip(old_data: [u8], new_data: [u8], block_size: BlockSize) 
   round_trip(old_data, new_data, sha256.sha256, block_size, Sha256.new())
 }
 
+pub fn sha256_round_trip_in_chunks(
+  old_data: [u8],
+  new_data: [u8],
+  block_size: BlockSize,
+  cuts: Cuts,
+  max_fetch: FetchSize,
+) -> List<u8> {
+  claim if signature_format.has_no_collision(sha256.sha256, block_size, old_data, new_data) {
+    succeeds and result == new_data
+  }
+
+  round_trip_in_chunks(old_data, new_data, sha256.sha256, block_size, Sha256.new(), cuts, max_fetch)
+}
+
 // However the old data is cut, its signature is the one that `sign` claims to return.
 pub fn sign_in_chunks<n>(
   chunks: [List<u8>],
