@@ -9,6 +9,7 @@ pub module
 // Signatures and deltas come from other parties, so every index and sum has to be proved safe.
 must only panic explicitly
 
+import system
 import ./core/delta_format
 import ./core/differ
 import ./core/digest
@@ -75,8 +76,12 @@ pub fn diff<n, D: Digest>(
 
 // Returns the new data, once its digest has matched. A short delta can describe far more than fits
 // in memory, so give one from a stranger to a Patcher, whose `write` can stop it.
-pub fn patch<D: Digest>(old_data: [u8], delta: [u8], take new_digest: D) -> List<u8>
-    fails PatchError {
+pub fn patch<D: Digest>(
+  old_data: [u8],
+  delta: [u8],
+  take new_digest: D,
+  max_size: Size = system.default_decode_limit,
+) -> List<u8> fails PatchError {
   spec decoded = delta_format.decode(old_data, delta)
 
   claim terminates

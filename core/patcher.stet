@@ -13,6 +13,7 @@ pub table PatchError | message: Str {
   bad_fetch          | "fetch didn't return the range that was asked for"
   digest_mismatch    | "the result has the wrong digest, so the old data or the delta is wrong"
   interrupted        | "an earlier fetch or write failed"
+  too_large          | "the new data is larger than max_size"
 }
 
 PatchError is Shown {

@@ -1,4 +1,4 @@
-// Each test passes far more data through a stream than the memory that it's allowed.
+// Each test has far more data than the memory that it's allowed.
 import random
 import rolldelta { Differ, Digest, Patcher, SignatureReader, Signer }
 import sim
@@ -85,4 +85,13 @@ test "a Patcher keeps neither a long copy nor a long literal" {
   })
 
   expect written == 2 * total_size
+}
+
+test "patch refuses a short delta that describes more than max_size" {
+  whole_base: [u8] = [1, 0, 0x80, 0x80, 1]
+  delta = concat(["RDD1", List.filled(chunk_count, whole_base).join(""), [0, 8], [0; 8]])
+  _ = within_limit(() => {
+    expect rolldelta.patch([0; chunk_size], delta, ByteCount {}, max_size: 100_000) fails :too_large
+    0
+  })
 }
