@@ -86,7 +86,13 @@ pub fn patch<D: Digest>(
 
   claim terminates
   claim if succeeds { result == decoded.written }
-  claim if new_digest.value_after(decoded.written) is some(value) {
+
+  // No delta gets past the limit, and the limit stops no delta that fits.
+  claim if succeeds { result.size <= max_size }
+  claim if fails error { (error == :too_large) == (decoded.written.size > max_size) }
+
+  claim if decoded.written.size <= max_size
+      and new_digest.value_after(decoded.written) is some(value) {
     if fails error { decoded.error(value) == error } else { decoded.error(value) is none }
   }
 

@@ -1,4 +1,5 @@
 // Each test has far more data than the memory that it's allowed.
+import leb128
 import random
 import rolldelta { Differ, Digest, Patcher, SignatureReader, Signer }
 import sim
@@ -92,6 +93,48 @@ test "patch refuses a short delta that describes more than max_size" {
   delta = concat(["RDD1", List.filled(chunk_count, whole_base).join(""), [0, 8], [0; 8]])
   _ = within_limit(() => {
     expect rolldelta.patch([0; chunk_size], delta, ByteCount {}, max_size: 100_000) fails :too_large
+    0
+  })
+}
+
+type Part = copies(size: u16, count: u8) | literal(size: u8)
+
+// Returns a delta against any 64 KiB of old data, and the size of what it describes.
+fn delta_with(parts: [Part]) -> (List<u8>, Int) {
+  var delta = copy "RDD1".bytes, total = 0
+  for part in parts {
+    match part {
+      :copies(size, count) => for _ in 0..Int(count) {
+        delta.extend([1, 0])
+        leb128.put(edit delta, size)
+        total += size
+      }
+      :literal(size) => {
+        delta.push(2)
+        leb128.put(edit delta, size)
+        delta.grow_by(size, 0)
+        total += size
+      }
+    }
+  }
+
+  (concat([delta, [0, 8], u64(total).le_bytes()]), total)
+}
+
+test "whatever a delta describes, patch returns it if it fits, and else stops at max_size" (
+  parts: [Part],
+  limit: u16,
+) {
+  (delta, size) = delta_with(parts)
+  max_size = min(each(Int(limit), size, max(size - 1, 0)), memory_limit / 8)
+  base = List.filled(1 << 16, u8(0))
+  _ = within_limit(() => {
+    if size <= max_size {
+      expect rolldelta.patch(base, delta, ByteCount {}, max_size).size == size
+    } else {
+      expect rolldelta.patch(base, delta, ByteCount {}, max_size) fails :too_large
+    }
+
     0
   })
 }
