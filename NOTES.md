@@ -2,6 +2,7 @@
 
 ## Open questions about the spec
 - Should a wrong base be refused if the delta never copies the part that's wrong? The result is then still exactly the new data, so it's accepted.
+- Should `max_size` be required? It defaults to no limit, as Stet's decoders do, since any other default would refuse some honest delta. So a caller who leaves it out can still be sent a delta that fills memory or a disk.
 
 ## Rules that must always hold
 1. Applying a delta to my old data gives me exactly the new data, barring hash collisions.
@@ -9,7 +10,7 @@
 3. How I cut my input into chunks never changes the signature, the delta or the result.
 4. What I already have isn't sent again, even if it has moved, apart from less than a block at each edge of a change.
 5. However large my data is, memory holds only the signature and bounded buffers.
-6. No signature or delta that someone sends me can crash my program, or make it fetch outside my old data.
+6. No signature or delta that someone sends me can crash my program, make it fetch outside my old data, or make it write more than my `max_size`. I have to set that limit, and to limit how much signature I take in, or they can fill my memory.
 
 ## Other rules
 - The old data's short last block is only matched at the very end of the new data.

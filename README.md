@@ -17,10 +17,12 @@ fn main() {
 
   signature = rolldelta.sign(old_map, sha256.sha256, block_size: 512)
   delta = rolldelta.diff(signature, new_map, sha256.sha256, Sha256.new())
-  rebuilt = rolldelta.patch(old_map, delta, Sha256.new())
+  rebuilt = rolldelta.patch(old_map, delta, Sha256.new(), max_size: 1_000_000)
   Console.print("{rebuilt.size} bytes from a delta of {delta.size}")  // 17021 bytes from a delta of 78
 }
 ```
+
+**Pass `max_size` if the delta comes from someone else,** to `patch` or to `Patcher.new`. A few hundred bytes can describe gigabytes, and by default there's no limit.
 
 ## Streaming
 For data that doesn't fit in memory, `push` chunks of any size, and then call `finish`.
@@ -30,9 +32,9 @@ For data that doesn't fit in memory, `push` chunks of any size, and then call `f
 | `Signer.new(hash, block_size: 4096)` | old data, and returns signature bytes | returns the last of them |
 | `SignatureReader.new(hash)` | signature bytes | returns a Signature |
 | `Differ.new(signature, digest)` | new data, and returns delta bytes | returns the last of them |
-| `Patcher.new(old_size, digest, max_fetch: 65536)` | delta bytes, with `fetch(offset, size)` for old ranges and `write(bytes)` for new data | fails unless the digest matches |
+| `Patcher.new(old_size, digest, max_fetch: 65536, max_size: …)` | delta bytes, with `fetch(offset, size)` for old ranges and `write(bytes)` for new data | fails unless the digest matches |
 
-**What a Patcher writes is provisional until `finish` succeeds.** Write it somewhere new, and not over the old data, which later copies may still need. A short delta can describe a huge result, so have `write` fail if you need a limit. The digest catches damage, but not forgery, since whoever makes a delta chooses its digest.
+**What a Patcher writes is provisional until `finish` succeeds.** Write it somewhere new, and not over the old data, which later copies may still need. The digest catches damage, but not forgery, since whoever makes a delta chooses its digest.
 
 [demo/main.stet](demo/main.stet) does all of this with files, and is the place to start:
 
@@ -67,6 +69,7 @@ On one core of a Xeon, with SHA-256 and 2 GiB files, the demo signs and patches 
 - **Signing, diffing and patching succeed and give exactly the new data,** unless some new bytes have an old block's strong hash and aren't that block. That holds in memory, and however each of the four streams is cut.
 - **Chunks change nothing.** The signature and the delta are the same bytes, and a reader or a Patcher gives the same result or the same error, whatever `max_fetch` is. For a Patcher, that's if each fetch returns its range of one unchanging base and no write fails.
 - **A rebuild only succeeds if the delta ends with the digest of exactly what was written,** whatever the delta and the base are. It can't succeed after any `push` has failed.
+- A rebuild never writes more than `max_size`, and that limit only stops a delta that describes more.
 - Signatures and deltas are written and read as the formats below say, and a malformed one is refused.
 - The search finds the first full block that's there, and only passes one over within an eighth of a block after a window that has a block's checksum but not its hash. That covers the fast checksum, rolling it, the index and its filter. A Differ sends each match as a copy.
 - No signature, delta or data makes an index or a sum in this package go out of range. The one explicit panic is for signing over 2^56 bytes.
@@ -81,7 +84,7 @@ On one core of a Xeon, with SHA-256 and 2 GiB files, the demo signs and patches 
 - They say nothing of how well a hash or a digest resists collisions, or of how small a delta is.
 
 ## What's only tested
-- Total memory. tests/memory.tests passes 8 MiB or more through a Signer, a Differ and a Patcher, each under a limit of 1 MiB. The memory that a large signature takes was measured by hand.
+- Total memory. tests/memory.tests passes 8 MiB or more through a Signer, a Differ and a Patcher, each under a limit of 1 MiB, and checks that `patch` stops at `max_size` under the same limit. The memory that a large signature takes was measured by hand.
 - Unchanged data is one copy, and only the edges of a change are sent again.
 - With a real digest, a wrong base or a damaged delta is refused unless it gives the new data.
 - test/large.py runs the demo on an image of over 4 GiB, and on a signature that's meant to stall it.

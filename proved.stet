@@ -1,5 +1,6 @@
 // Laws about several calls. This file has no "pub module" line, so users can't import it.
 import sha256 { Sha256 }
+import system
 import ./core/delta { Instruction }
 import ./core/delta_format
 import ./core/differ { Differ }
@@ -76,7 +77,7 @@ pub fn round_trip_in_chunks<n, D: Digest + Copy>(
     differ.delta_rebuilds(signed, old_data, new_data, value)
   }
 
-  patch_in_chunks(old_data, cut(delta_bytes, cuts.delta), digest, max_fetch)
+  patch_in_chunks(old_data, cut(delta_bytes, cuts.delta), digest, max_fetch, system.no_limit)
 }
 
 fn cut(bytes: [u8], sizes: [Size]) -> List<List<u8>> {
@@ -182,14 +183,16 @@ pub fn patch_in_chunks<D: Digest>(
   chunks: [List<u8>],
   take digest: D,
   max_fetch: FetchSize,
+  max_size: Size,
 ) -> List<u8> fails PatchError {
   spec decoded = delta_format.decode(old_data, joined(chunks))
-  claim if succeeds { result == decoded.written }
-  claim if digest.value_after(decoded.written) is some(value) {
+  claim if succeeds { result == decoded.written and result.size <= max_size }
+  claim if fails error { (error == :too_large) == (decoded.written.size > max_size) }
+  claim if decoded.written.size <= max_size and digest.value_after(decoded.written) is some(value) {
     if fails error { decoded.error(value) == error } else { decoded.error(value) is none }
   }
 
-  var patching = Patcher.new(old_data.size, digest, max_fetch), new_data = List<u8>()
+  var patching = Patcher.new(old_data.size, digest, max_fetch, max_size), new_data = List<u8>()
   for done, chunk in chunks {
     invariant patching.is_in_step()
     invariant identical(patching.first_digest, old digest) and patching.was_served(old_data)

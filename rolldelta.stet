@@ -75,7 +75,7 @@ pub fn diff<n, D: Digest>(
 }
 
 // Returns the new data, once its digest has matched. A short delta can describe far more than fits
-// in memory, so give one from a stranger to a Patcher, whose `write` can stop it.
+// in memory, so pass `max_size` for one from a stranger. It fails before it keeps more than that.
 pub fn patch<D: Digest>(
   old_data: [u8],
   delta: [u8],
@@ -100,7 +100,7 @@ pub fn patch<D: Digest>(
     value.size <= delta.size and delta[delta.size - value.size..] == value
   }
 
-  var patching = Patcher.new(old_data.size, new_digest), new_data = List<u8>()
+  var patching = Patcher.new(old_data.size, new_digest, max_size: max_size), new_data = List<u8>()
   patching.push(
     delta,
     (offset, size) => old_data.slice(offset, offset + size)?.list(),

@@ -37,6 +37,7 @@ pub spec fn rebuilds(bytes: [u8], base: [u8], new_data: [u8], digest: [u8]) -> B
 // Goes on from the start of an instruction.
 pub spec fn run(base: [u8], written: [u8], bytes: [u8]) -> Decoded {
   decreases 2 * bytes.size
+  claim result.written.size >= written.size
 
   match parsed(bytes) {
     :partial => refused(written, :truncated)
@@ -48,6 +49,7 @@ pub spec fn run(base: [u8], written: [u8], bytes: [u8]) -> Decoded {
 // Goes on from the end of an instruction.
 pub spec fn perform(base: [u8], written: [u8], instruction: Instruction, rest: [u8]) -> Decoded {
   decreases 2 * rest.size + 1
+  claim result.written.size >= written.size
 
   match instruction {
     :copy_old(offset, size) if offset + size > base.size => refused(written, :outside_old_data)

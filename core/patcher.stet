@@ -1,6 +1,7 @@
 // Rebuilds new data from a delta, which may come from a peer that isn't trusted.
 part proofs/patcher
 
+import system
 import ./delta { Instruction }
 import ./delta_format as format { Decoded }
 import ./digest { Digest, has_added }
@@ -42,7 +43,9 @@ spec data Fetched { offset: Int, bytes: List<u8> }
 pub unique type Patcher<D: Digest> {
   old_size: Size,
   max_fetch: FetchSize,
+  pub readonly max_size: Size,
   digest: D,
+  written_size: Size = 0,
   state: State = :magic(0),
   sent_digest: List<u8> = [],
 
@@ -51,17 +54,20 @@ pub unique type Patcher<D: Digest> {
   pub readonly pushed: ProofOnly<List<u8>> = proof_only([]),
   pub readonly written: ProofOnly<List<u8>> = proof_only([]),
   fetched: ProofOnly<List<Fetched>> = proof_only([]),
-}
+} where written_size <= max_size
   claim every pub method {
     if (old self).is_in_step() { @is_in_step() }
   }
 
 // This is true between calls.
 pub spec fn Patcher.is_in_step(self) -> Bool {
-  @digest_is_of_written() and @fits(@state) and @resumes_in(@state)
+  @accounts_for_written() and @fits(@state) and @resumes_in(@state)
 }
 
-spec fn Patcher.digest_is_of_written(self) -> Bool { has_added(@digest, @first_digest, @written) }
+// Whether the size and the digest are those of all that has been written.
+spec fn Patcher.accounts_for_written(self) -> Bool {
+  @written_size == @written.size and has_added(@digest, @first_digest, @written)
+}
 
 // Whether every fetch so far has returned its range of `base`, and no write has failed.
 pub spec fn Patcher.was_served(self, base: [u8]) -> Bool {
@@ -77,9 +83,11 @@ pub spec fn Patcher.is_hopeless(self, start: [u8], error: PatchError) -> Bool {
   }
 }
 
-// Whether the Patcher has written just what `decoded` describes, and `error` is that delta's fault.
+// Whether `error` is the fault of the delta that `decoded` describes. Unless that's too large, the
+// Patcher has to have written just what it describes.
 internal spec fn Patcher.ends_as(self, decoded: Decoded, error: PatchError?) -> Bool {
-  decoded.written == @written and decoded.error(@digest.value()) == error
+  if decoded.written.size > @max_size { return error == :too_large }
+  error != :too_large and decoded.written == @written and decoded.error(@digest.value()) == error
 }
 
 spec fn ends_with(bytes: [u8], end: [u8]) -> Bool {
@@ -87,14 +95,18 @@ spec fn ends_with(bytes: [u8], end: [u8]) -> Bool {
 }
 
 // `digest` has to start as the Differ's did. A long copy is fetched `max_fetch` bytes at a time.
+//
+// A short delta can describe a huge result, so pass `max_size` for one from a stranger. `write` is
+// never given more than that in all.
 pub fn Patcher.new(
   old_size: Size,
   take digest: D,
   max_fetch: FetchSize = default_max_fetch,
+  max_size: Size = system.default_decode_limit,
 ) -> Patcher<D> {
   claim result.is_in_step()
 
-  Patcher { old_size, max_fetch, first_digest: proof_only(digest), digest }
+  Patcher { old_size, max_fetch, max_size, first_digest: proof_only(digest), digest }
 }
 
 // Takes the next chunk of the delta, and passes the new data that it describes to `write`, in
@@ -187,9 +199,12 @@ fn Patcher.read_piece<D: Digest, E>(
   require 1 <= piece.size <= wanted_size(state)
 
   claim @state == old @state, @pushed == old @pushed + piece
-  claim if (old self).digest_is_of_written() { @digest_is_of_written() }
+  claim if (old self).accounts_for_written() { @accounts_for_written() }
   claim if succeeds and (old self).fits(state) { @fits(result) }
-  claim if succeeds and (old self).fits(state) and state is not :failed(_) {
+  claim if succeeds
+      and (old self).fits(state)
+      and state is not :failed(_)
+      and (old self).accounts_for_written() {
     has_read(old self, state, piece, self, result)
   }
 
@@ -209,6 +224,7 @@ fn Patcher.read_piece<D: Digest, E>(
       }
     }
     :literal(left) => {
+      if piece.size > @room() { return :failed(:too_large) }
       @emit(piece, write)
       in_literal(left - piece.size)
     }
@@ -228,17 +244,19 @@ fn Patcher.start<D: Digest, E>(
   write: fn([u8]) fails E,
 ) -> State fails E {
   claim @state == old @state, @pushed == old @pushed
-  claim if (old self).digest_is_of_written() { @digest_is_of_written() }
-  claim if succeeds and old @sent_digest.is_empty() {
+  claim if (old self).accounts_for_written() { @accounts_for_written() }
+  claim if succeeds and old @sent_digest.is_empty() and (old self).accounts_for_written() {
     has_started(old self, instruction, self, result)
   }
 
   match instruction {
     :copy_old(offset, size) => {
       if offset + size > @old_size { return :failed(:outside_old_data) }
+      if size > @room() { return :failed(:too_large) }
       var done = 0
       while done < size {
         decreases size - done
+        invariant @written_size == old @written_size + done
         invariant 0 <= done <= size and has_copied(old self, offset, done, self)
 
         piece_size = min(size - done, @max_fetch)
@@ -260,6 +278,8 @@ fn Patcher.start<D: Digest, E>(
   }
 }
 
+fn Patcher.room(self) -> Size { @max_size - @written_size }
+
 fn in_literal(left: Size) -> State {
   if left == 0 { :instruction([]) } else { :literal(left) }
 }
@@ -274,17 +294,22 @@ fn Patcher.fetch_range<D: Digest, E>(
   // No delta can ask for what's outside the old data, or for too much at once.
   proved require offset + size <= @old_size, 1 <= size <= @max_fetch
 
+  claim if succeeds and result is some(bytes) { bytes.size == size }
+
   bytes = try fetch(offset, size)
   @fetched = proof_only(@fetched + [Fetched { offset, bytes }])
   if bytes.size == size { bytes } else { none }
 }
 
-// All output goes through here, so the digest covers exactly what's written.
+// All output goes through here, so the digest and the limit cover exactly what's written.
 fn Patcher.emit<D: Digest, E>(edit self, bytes: [u8], write: fn([u8]) fails E) fails E {
-  claim @written == old @written + bytes
-  claim if (old self).digest_is_of_written() { @digest_is_of_written() }
+  require bytes.size <= @room()
+
+  claim @written == old @written + bytes, @written_size == old @written_size + bytes.size
+  claim if (old self).accounts_for_written() { @accounts_for_written() }
 
   @digest.add(bytes)
+  @written_size += bytes.size
   @written = proof_only(@written + bytes)
   write(bytes)
 }

@@ -38,6 +38,23 @@ test "a long copy is fetched in pieces" {
   expect ranges == [(1, 4), (5, 4), (9, 1)]
 }
 
+test "write is never given more than max_size, in any chunks" (sizes: [u8]) {
+  max_size = each(0..8)
+  var patcher = Patcher.new(10, Verbatim {}, max_fetch: 2, max_size: max_size), written = 0
+  for chunk in cut(sample, sizes.map(size => size % 6)) {
+    patcher.push(chunk, fetch_digits, bytes => written += bytes.size) catch :too_large {}
+  }
+
+  expect written <= max_size
+  expect patcher.finish() fails :too_large
+}
+
+test "a copy that's too large is refused before any of it is fetched" {
+  var patcher = Patcher.new(10, Verbatim {}, max_fetch: 2, max_size: 9)
+  whole_base = concat(["RDD1", [1, 0, 10]])
+  expect patcher.push(whole_base, failing_fetch, discard) fails PatchError.too_large
+}
+
 test "a wrong base is caught if the delta copies what's wrong" {
   expect rebuilt("012X456789", [sample]) fails :digest_mismatch
   expect rebuilt("012345678", [sample]) fails :outside_old_data

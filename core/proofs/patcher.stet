@@ -172,7 +172,9 @@ pub proof fn was_refused<D: Digest>(
   require patcher.is_in_step(), patcher.was_served(base), patcher.is_hopeless(start, error)
 
   spec decoded = format.decode(base, start + later)
-  claim if patcher.first_digest.value_after(decoded.written) is some(value) {
+  claim (error == :too_large) == (decoded.written.size > patcher.max_size)
+  claim if error != :too_large
+      and patcher.first_digest.value_after(decoded.written) is some(value) {
     decoded.error(value) == error
   }
 
