@@ -68,7 +68,7 @@ On one core of a Xeon, with SHA-256 and 2 GiB files, the demo signs and patches 
 
 - **Signing, diffing and patching succeed and give exactly the new data,** unless some new bytes have an old block's strong hash and aren't that block. That holds in memory, and however each of the four streams is cut.
 - **Chunks change nothing.** The signature and the delta are the same bytes, and a reader or a Patcher gives the same result or the same error, whatever `max_fetch` is. For a Patcher, that's if each fetch returns its range of one unchanging base and no write fails.
-- **A rebuild only succeeds if the delta ends with the digest of exactly what was written,** whatever the delta and the base are. It can't succeed after any `push` has failed.
+- **A rebuild only succeeds if the delta ends with the digest of exactly what was written,** whatever the delta and the base are. It can't succeed after any `push` or any `write` has failed.
 - A rebuild never writes more than `max_size`, and that limit only stops a delta that describes more.
 - Signatures and deltas are written and read as the formats below say, and a malformed one is refused.
 - The search finds the first full block that's there, and only passes one over within an eighth of a block after a window that has a block's checksum but not its hash. That covers the fast checksum, rolling it, the index and its filter. A Differ sends each match as a copy.
@@ -80,7 +80,7 @@ On one core of a Xeon, with SHA-256 and 2 GiB files, the demo signs and patches 
 ### Where the proofs stop
 - They're checked for SHA-256, and for sample hash sizes of 1, 3 and 16 bytes. They suppose that your own functions return, and that std keeps its claims.
 - The round trip, the delta's bytes, a Patcher's errors and the digest of what was written are proved for `Sha256`, and for any digest whose value doesn't depend on where its input is cut. A digest says that by the optional `value_after` in [core/digest.stet](core/digest.stet). Nothing checks it of one that leaves that out, as the example above does.
-- That a Patcher passes `fetch` and `write` the right things is proved for functions that work in memory. The demo's use of files is only tested.
+- That a Patcher fetches the right ranges and writes the right bytes is proved for functions that work in memory. The demo's use of files is only tested.
 - They say nothing of how well a hash or a digest resists collisions, or of how small a delta is.
 
 ## What's only tested

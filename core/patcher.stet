@@ -64,6 +64,8 @@ pub spec fn Patcher.is_in_step(self) -> Bool {
   @accounts_for_written() and @fits(@state) and @resumes_in(@state)
 }
 
+pub spec fn Patcher.has_failed(self) -> Bool { @state is :failed(_) }
+
 // Whether the size and the digest are those of all that has been written.
 spec fn Patcher.accounts_for_written(self) -> Bool {
   @written_size == @written.size and has_added(@digest, @first_digest, @written)
@@ -121,8 +123,8 @@ pub fn Patcher.push<D: Digest, E>(
   write: fn([u8]) fails E,
 ) fails PatchError | E {
   // A failure can't be undone by a later call, so `finish` can't succeed after one.
-  claim fails == (@state is :failed(_))
-  claim if old @state is :failed(_) { fails }
+  claim fails == @has_failed()
+  claim if (old self).has_failed() { fails }
   claim if succeeds { @pushed == old @pushed + chunk }
 
   // It only refuses a delta early if no later bytes could change the outcome.
