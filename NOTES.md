@@ -8,7 +8,7 @@
 1. Applying a delta to my old data gives me exactly the new data, barring hash collisions.
 2. I'm never told that a rebuild succeeded unless what it wrote has the delta's digest, whatever base or delta I gave it.
 3. How I cut my input into chunks never changes the signature, the delta or the result.
-4. What I already have isn't sent again, even if it has moved, apart from less than a block at each edge of a change.
+4. What I already have isn't sent again, even if it has moved, apart from less than a block for each edge of a change. Where data repeats, those bytes may be far from that edge.
 5. However large my data is, memory holds only the signature and bounded buffers.
 6. No signature or delta that someone sends me can crash my program, make it fetch outside my old data, or make it write more than my `max_size`. I have to set that limit, and to limit how much signature I take in, or they can fill my memory.
 

@@ -85,7 +85,7 @@ On one core of a Xeon, with SHA-256 and 2 GiB files, the demo signs and patches 
 
 ## What's only tested
 - Total memory. tests/memory.tests passes 8 MiB or more through a Signer, a Differ and a Patcher, each under a limit of 1 MiB, and checks that `patch` stops at `max_size` under the same limit. The memory that a large signature takes was measured by hand.
-- Unchanged data is one copy, and only the edges of a change are sent again.
+- Unchanged data is one copy, and less than a block is sent again for each edge of a change.
 - With a real digest, a wrong base or a damaged delta is refused unless it gives the new data.
 - test/large.py runs the demo on an image of over 4 GiB, and on a signature that's meant to stall it.
 - test/importer.py proves and runs a program that imports the package with its own hash and digest.

@@ -103,6 +103,21 @@ test "a delta copies what the slow model copies" (
     == (model(base, new, block_size), new)
 }
 
+// The model shares the search's way of choosing blocks, so this only counts what's sent. Most bytes
+// are 0, as on a disk, where a match at the wrong offset can hide a block that's far from a change.
+test "less than a block is sent again for each edge of a change" (
+  noise: [u8],
+  parts: [Part],
+  block_size: SmallBlockSize,
+  spare: u8,
+) {
+  base = noise.flat_map(byte => List.filled(byte % 32, u8(0)) + [byte])
+  added_size = edited([], parts).size
+  edge_count = 2 * parts.count(part => part is :reuse(_, _))
+  (sources, _) = decoded(delta_of(base, [edited(base, parts)], block_size, spare % 20))
+  expect sources.count(source => source is :sent(_)) <= added_size + edge_count * (block_size - 1)
+}
+
 test "chunks don't change a delta" (
   letters: Letters,
   parts: [Part],
