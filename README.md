@@ -24,6 +24,8 @@ fn main() {
 
 **Pass `max_size` if the delta comes from someone else,** to `patch` or to `Patcher.new`. A few hundred bytes can describe gigabytes, and by default there's no limit.
 
+**If the signature comes from someone else,** limit how many of its bytes you take in, since it's all kept in memory. Its sender also chooses the block size, and tiny blocks can make a diff far slower and the delta several times the data's size. To refuse those, use a SignatureReader, and look at the `block_size` of the Signature that it returns.
+
 ## Streaming
 For data that doesn't fit in memory, `push` chunks of any size, and then call `finish`.
 
@@ -81,7 +83,7 @@ On one core of a Xeon, with SHA-256 and 2 GiB files, the demo signs and patches 
 - They're checked for SHA-256, and for sample hash sizes of 1, 3 and 16 bytes. They suppose that your own functions return, and that std keeps its claims.
 - The round trip, the delta's bytes, a Patcher's errors and the digest of what was written are proved for `Sha256`, and for any digest whose value doesn't depend on where its input is cut. A digest says that by the optional `value_after` in [core/digest.stet](core/digest.stet). Nothing checks it of one that leaves that out, as the example above does.
 - That a Patcher fetches the right ranges and writes the right bytes is proved for functions that work in memory. The demo's use of files is only tested.
-- They say nothing of how well a hash or a digest resists collisions, or of how small a delta is.
+- They say nothing of how well a hash or a digest resists collisions, or of how small a delta is. Data on which the rolling checksum keeps colliding, such as a large table of bit parities, can be sent again in full.
 
 ## What's only tested
 - Total memory. tests/memory.tests passes 8 MiB or more through a Signer, a Differ and a Patcher, each under a limit of 1 MiB, and checks that `patch` stops at `max_size` under the same limit. The memory that a large signature takes was measured by hand.
