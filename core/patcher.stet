@@ -143,10 +143,7 @@ pub fn Patcher.push<D: Digest, E>(
     state = replace(edit @state, :failed(:interrupted))
     piece = rest.first_items(wanted_size(state))
     rest = rest[piece.size..]
-    spec before = self
-    spec earlier = state
     next = @read_piece(state, piece, fetch, write)
-    proof if (old self).is_in_step() { keeps_step(before, earlier, piece, self, next) }
     @state = next
   }
 

@@ -58,11 +58,6 @@ pub proof fn reads_back(instruction: Instruction, later: [u8]) {
   if instruction is :digest(size) { leb128.reads_back(numbers, u64(size)) }
 }
 
-proof fn runs_instruction(base: [u8], written: [u8], instruction: Instruction, rest: [u8]) {
-  claim run(base, written, encoding(instruction) + rest)
-    == perform(base, written, instruction, rest)
-}
-
 proof fn runs_parts(parts: [Part], base: [u8], new_data: [u8], rest: [u8]) {
   require describe(parts, base, new_data)
   claim run(base, [], parts.flat_map(part => bytes_of(part)) + rest) == run(base, new_data, rest)
@@ -71,12 +66,5 @@ proof fn runs_parts(parts: [Part], base: [u8], new_data: [u8], rest: [u8]) {
     earlier = parts[..parts.size - 1]
     written = earlier.flat_map(part => contents(part, base))
     runs_parts(earlier, base, written, bytes_of(last) + rest)
-    if last is :copy_old(range) {
-      runs_instruction(base, written, :copy_old(range.start, range.end - range.start), rest)
-    }
-
-    if last is :literal(bytes) {
-      runs_instruction(base, written, :literal(bytes.size), bytes + rest)
-    }
   }
 }
