@@ -271,6 +271,9 @@ pub fn watch_patcher<D: Digest, E>(
     patching.push(
       chunk,
       (offset, size) => {
+        // Without this, the proof needs a long search.
+        invariant written_size == patching.written.size
+
         fetch_end = max(fetch_end, offset + size)
         fetch_size = max(fetch_size, size)
         fetch(offset, size)
