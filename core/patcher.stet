@@ -143,7 +143,12 @@ pub fn Patcher.push<D: Digest, E>(
     state = replace(edit @state, :failed(:interrupted))
     piece = rest.first_items(wanted_size(state))
     rest = rest[piece.size..]
+    spec before = self
+    spec earlier = state
     next = @read_piece(state, piece, fetch, write)
+
+    // What `read_piece` claims of one piece carries over to the whole delta.
+    proof if (old self).is_in_step() { keeps_step(before, earlier, piece, self, next) }
     @state = next
   }
 

@@ -107,6 +107,20 @@ spec fn has_copied<D: Digest>(before: Patcher<D>, offset: Int, size: Int, now: P
   }
 }
 
+proof fn keeps_step<D: Digest>(
+  before: Patcher<D>,
+  state: State,
+  piece: [u8],
+  now: Patcher<D>,
+  next: State,
+) {
+  require before.resumes_in(state),
+    has_read(before, state, piece, now, next),
+    state is not :failed(_)
+  require now.pushed == before.pushed + piece
+  claim now.resumes_in(next)
+}
+
 proof fn stays_refused<D: Digest>(patcher: Patcher<D>, unread: [u8]) {
   require patcher.is_in_step()
   claim if patcher.state is :failed(error) { patcher.is_hopeless(patcher.pushed + unread, error) }
