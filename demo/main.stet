@@ -2,6 +2,7 @@
 import io
 import rolldelta { Differ, Patcher, SignatureReader, Signer }
 import sha256 { Sha256 }
+import system
 
 fn sign(old_path: Path, signature_path: Path) {
   old_file = io.open(old_path)
@@ -24,7 +25,7 @@ fn diff(signature_path: Path, new_path: Path, delta_path: Path) {
   })
 }
 
-fn patch(old_path: Path, delta_path: Path, new_path: Path) {
+fn patch(old_path: Path, delta_path: Path, new_path: Path, _max_size: Size) {
   old_file = io.open(old_path)
   delta_file = io.open(delta_path)
 
@@ -44,7 +45,7 @@ fn main() -> u8 {
   match Env.args() {
     ["sign", base, signature] => sign("{base}", "{signature}")
     ["diff", signature, new, delta] => diff("{signature}", "{new}", "{delta}")
-    ["patch", base, delta, new] => patch("{base}", "{delta}", "{new}")
+    ["patch", base, delta, new] => patch("{base}", "{delta}", "{new}", system.no_limit)
     else => {
       io.print_error(
         "usage: demo sign OLD SIGNATURE | diff SIGNATURE NEW DELTA | patch OLD DELTA NEW"
