@@ -43,7 +43,9 @@ For data that doesn't fit in memory, `push` chunks of any size, and then call `f
     stet build demo/main.stet -o tmp/demo
     tmp/demo sign old.img old.signature
     tmp/demo diff old.signature new.img update.delta
-    tmp/demo patch old.img update.delta rebuilt.img
+    tmp/demo patch old.img update.delta rebuilt.img 8000000000
+
+The last argument is `max_size`, the most bytes that the result may have.
 
 ## Your hash and digest
 Both sides have to use the same ones. The strong hash is any named `fn([u8]) -> [u8; n]`. The digest is std's `Sha256`, or a type of yours:

@@ -2,7 +2,6 @@
 import io
 import rolldelta { Differ, Patcher, SignatureReader, Signer }
 import sha256 { Sha256 }
-import system
 
 fn sign(old_path: Path, signature_path: Path) {
   old_file = io.open(old_path)
@@ -25,14 +24,15 @@ fn diff(signature_path: Path, new_path: Path, delta_path: Path) {
   })
 }
 
-fn patch(old_path: Path, delta_path: Path, new_path: Path, _max_size: Size) {
+// Without `max_size`, a short delta could fill the disk before its digest was checked.
+fn patch(old_path: Path, delta_path: Path, new_path: Path, max_size: Size) {
   old_file = io.open(old_path)
   delta_file = io.open(delta_path)
 
   // The output is provisional until `finish` succeeds. `save_with` only puts the file in place if
   // its closure doesn't fail, so `finish` has to be called in here.
   io.save_with(new_path, write => {
-    var patcher = Patcher.new(old_file.size(), Sha256.new())
+    var patcher = Patcher.new(old_file.size(), Sha256.new(), max_size: max_size)
     delta_file.read_with(chunk => {
       patcher.push(chunk, (offset, size) => old_file.read_exact(offset, size), write)
     })
@@ -41,14 +41,18 @@ fn patch(old_path: Path, delta_path: Path, new_path: Path, _max_size: Size) {
   })
 }
 
+fn parse_size(text: Str) -> Size? { Size.of(try text.to_int()) }
+
 fn main() -> u8 {
   match Env.args() {
     ["sign", base, signature] => sign("{base}", "{signature}")
     ["diff", signature, new, delta] => diff("{signature}", "{new}", "{delta}")
-    ["patch", base, delta, new] => patch("{base}", "{delta}", "{new}", system.no_limit)
+    ["patch", base, delta, new, limit] if parse_size("{limit}") is some(max_size) => {
+      patch("{base}", "{delta}", "{new}", max_size)
+    }
     else => {
       io.print_error(
-        "usage: demo sign OLD SIGNATURE | diff SIGNATURE NEW DELTA | patch OLD DELTA NEW"
+        "usage: demo sign OLD SIGNATURE | diff SIGNATURE NEW DELTA | patch OLD DELTA NEW MAX_BYTES"
       )
       return 2
     }

@@ -24,7 +24,7 @@ def write_sparse(name, pieces):
 
 def round_trip():
     demo("diff", "signature", "new", "delta")
-    demo("patch", "old", "delta", "rebuilt")
+    demo("patch", "old", "delta", "rebuilt", str(os.path.getsize("new")))
     filecmp.clear_cache()
     assert filecmp.cmp("new", "rebuilt", shallow=False)
     return os.path.getsize("delta")
