@@ -88,7 +88,7 @@ On one core of a Xeon, with SHA-256 and 2 GiB files, the demo signs and patches 
 - They say nothing of how well a hash or a digest resists collisions, or of how small a delta is. Data on which the rolling checksum keeps colliding, such as a large table of bit parities, can be sent again in full.
 
 ## What's only tested
-- Total memory. tests/memory.tests passes 8 MiB or more through a Signer, a Differ and a Patcher, each under a limit of 1 MiB, and checks that `patch` stops at `max_size` under the same limit. The memory that a large signature takes was measured by hand.
+- Total memory. tests/memory.tests passes 8 MiB or more through a Signer, a Differ and a Patcher, each under a limit of 1 MiB, and checks that `patch` stops at `max_size` under the same limit. A signature of 16,000 blocks has to fit in it too. Larger ones were measured by hand.
 - Unchanged data is one copy, and less than a block is sent again for each edge of a change.
 - With a real digest, a wrong base or a damaged delta is refused unless it gives the new data.
 - test/large.py runs the demo on an image of over 4 GiB, and on a signature that's meant to stall it.

@@ -1,4 +1,4 @@
-// Each test has far more data than the memory that it's allowed.
+// Each test would exceed its memory limit if the package kept more than it has to.
 import leb128
 import random
 import rolldelta { Differ, Digest, Patcher, SignatureReader, Signer }
@@ -47,6 +47,20 @@ test "a Signer keeps neither the data nor its signature" {
   })
 
   expect signature_size > total_size
+}
+
+// README.md allows 24 + 32 bytes a block, which is most of the limit here.
+test "a SignatureReader keeps only the blocks and their index" {
+  set_time_limit(120s)
+  block_count = 16_000
+  signature = rolldelta.sign(noise(1, 4 * block_count), first_byte, block_size: 4)
+  old_size = within_limit(() => {
+    var reader = SignatureReader.new(first_byte)
+    for chunk in signature.chunks(chunk_size) { reader.push(chunk) }
+    reader.finish().old_size
+  })
+
+  expect old_size == 4 * block_count
 }
 
 test "a Differ keeps neither the data nor its delta" {
