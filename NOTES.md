@@ -3,7 +3,7 @@
 ## Open questions about the spec
 - Should a wrong base be refused if the delta never copies the part that's wrong? The result is then still exactly the new data, so it's accepted.
 - Should `max_size` be required? It defaults to no limit, as Stet's decoders do, since any other default would refuse some honest delta. So a caller who leaves it out can still be sent a delta that fills memory or a disk.
-- Is it acceptable that some honest data is sent again in full? The checksum collides on a table of bit parities (the Thue-Morse sequence), and each jump after a collision can land on another. With blocks of 16 KiB or more, one changed byte in such a table of 16 MiB had all the rest of it sent again. At the default size it cost one block. The result is still exact. A checksum modulo a prime would avoid it, but changes the signature format and probably slows the search.
+- Is it acceptable that some honest data is sent again in full? The checksum collides on a table of bit parities (the Thue-Morse sequence), and each jump after a collision can land on another. With blocks of 16 KiB or more, one changed byte in such a table of 16 MiB had all the rest of it sent again. At the default size it cost one block. The result is still exact. A checksum modulo a prime would avoid it, but changes the signature format and probably slows the search. A search that never jumps would avoid it too, but then a hostile signature could stall it.
 - Should there be a least block size for a stranger's signature? Any size is accepted. With 8 bytes or less, a hostile one slowed a diff to 3 MB/s, and with 1 byte it made the delta five times the new data's size.
 
 ## Rules that must always hold

@@ -48,7 +48,7 @@ For data that doesn't fit in memory, `push` chunks of any size, and then call `f
 The last argument is `max_size`, the most bytes that the result may have.
 
 ## Your hash and digest
-Both sides have to use the same ones. The strong hash is any named `fn([u8]) -> [u8; n]`. The digest is std's `Sha256`, or a type of yours:
+Both sides have to use the same ones. The strong hash is any named `fn([u8]) -> [u8; n]`. The digest is std's `Sha256`, or a type of yours whose value doesn't depend on how the bytes are divided among calls of `add`:
 
 ```stet
 import local/rolldelta { Digest }
