@@ -29,10 +29,11 @@ type MagicPosition = Size where it < delta.magic.size
 type PartialInstruction = List<u8> where it.size < delta.max_instruction_size
 type LiteralSize = Size where it > 0
 
-// The part of the delta that its next byte belongs to.
+// The part of the delta that its next byte belongs to, or a copy that has to be done first.
 type State =
   | magic(matched: MagicPosition)
   | instruction(start: PartialInstruction)
+  | copy_old(offset: Size, left: Size)
   | literal(left: LiteralSize)
   | digest(left: Size)
   | failed(PatchError)
@@ -133,8 +134,8 @@ pub fn Patcher.push<D: Digest, E>(
   }
 
   var rest = chunk
-  while not rest.is_empty() and @state is not :failed(_) {
-    decreases rest.size
+  while @state is :copy_old(_, _) or (not rest.is_empty() and @state is not :failed(_)) {
+    decreases (rest.size, if @state is :copy_old(_, left) { left + 1 } else { 0 })
     invariant @pushed + rest == old @pushed + chunk
     invariant if old @state is :failed(_) { @state is :failed(_) }
     invariant if (old self).is_in_step() { @is_in_step() }
@@ -145,9 +146,9 @@ pub fn Patcher.push<D: Digest, E>(
     rest = rest[piece.size..]
     spec before = self
     spec earlier = state
-    next = @read_piece(state, piece, fetch, write)
+    next = @step(state, piece, fetch, write)
 
-    // What `read_piece` claims of one piece carries over to the whole delta.
+    // What `step` claims of one piece carries over to the whole delta.
     proof if (old self).is_in_step() { keeps_step(before, earlier, piece, self, next) }
     @state = next
   }
@@ -178,29 +179,30 @@ pub fn Patcher.finish(take self) fails PatchError {
 
   match @state {
     :digest(0) => if @sent_digest != @digest.value() { fail :digest_mismatch }
-    :magic(_) | :instruction(_) | :literal(_) | :digest(_) => fail :truncated
+    :magic(_) | :instruction(_) | :copy_old(_, _) | :literal(_) | :digest(_) => fail :truncated
     :failed(error) => fail error
   }
 }
 
-// The most bytes that `read_piece` can take at once.
+// The most bytes that `step` can take at once.
 fn wanted_size(state: State) -> Int {
   match state {
+    :copy_old(_, _) => 0
     :literal(left) => left
     :digest(left) if left > 0 => left
     else => 1
   }
 }
 
-// Takes in the delta's next bytes, and returns the state that follows them.
-fn Patcher.read_piece<D: Digest, E>(
+// Takes in the delta's next bytes, or does part of a copy, and returns the state that follows.
+fn Patcher.step<D: Digest, E>(
   edit self,
   take state: State,
   piece: [u8],
   fetch: fn(Size, Size) -> List<u8>? fails E,
   write: fn([u8]) fails E,
 ) -> State fails E {
-  require 1 <= piece.size <= wanted_size(state)
+  require piece.size <= wanted_size(state), piece.size > 0 or state is :copy_old(_, _)
 
   claim @state == old @state, @pushed == old @pushed + piece
   claim if (old self).accounts_for_written() { @accounts_for_written() }
@@ -224,8 +226,18 @@ fn Patcher.read_piece<D: Digest, E>(
       match delta.parse(bytes) {
         :partial => :instruction(bytes)
         :invalid => :failed(:damaged)
-        :whole(instruction) => @start(instruction, fetch, write)
+        :whole(instruction) => @start(instruction)
       }
+    }
+    :copy_old(offset, left) => {
+      if offset + left > @old_size { return :failed(:outside_old_data) }
+      if left > @room() { return :failed(:too_large) }
+      if left == 0 { return :instruction([]) }
+
+      size = min(left, @max_fetch)
+      bytes = @fetch_range(offset, size, fetch) else return :failed(:bad_fetch)
+      @emit(bytes, write)
+      if size == left { :instruction([]) } else { :copy_old(offset + size, left - size) }
     }
     :literal(left) => {
       if piece.size > @room() { return :failed(:too_large) }
@@ -241,36 +253,9 @@ fn Patcher.read_piece<D: Digest, E>(
   }
 }
 
-fn Patcher.start<D: Digest, E>(
-  edit self,
-  instruction: Instruction,
-  fetch: fn(Size, Size) -> List<u8>? fails E,
-  write: fn([u8]) fails E,
-) -> State fails E {
-  claim @state == old @state, @pushed == old @pushed
-  claim if (old self).accounts_for_written() { @accounts_for_written() }
-  claim if succeeds and old @sent_digest.is_empty() and (old self).accounts_for_written() {
-    has_started(old self, instruction, self, result)
-  }
-
+fn Patcher.start(self, instruction: Instruction) -> State {
   match instruction {
-    :copy_old(offset, size) => {
-      if offset + size > @old_size { return :failed(:outside_old_data) }
-      if size > @room() { return :failed(:too_large) }
-      var done = 0
-      while done < size {
-        decreases size - done
-        invariant @written_size == old @written_size + done
-        invariant 0 <= done <= size and has_copied(old self, offset, done, self)
-
-        piece_size = min(size - done, @max_fetch)
-        piece = @fetch_range(offset + done, piece_size, fetch) else return :failed(:bad_fetch)
-        @emit(piece, write)
-        done += piece_size
-      }
-
-      :instruction([])
-    }
+    :copy_old(offset, size) => :copy_old(offset, size)
     :literal(size) => in_literal(size)
 
     // The size is tested now so that a delta can't fill memory with an endless digest.

@@ -16,7 +16,7 @@ spec fn Patcher.fits(self, state: State) -> Bool {
   match state {
     :magic(_) => @sent_digest.is_empty() and @written.is_empty()
     :instruction(start) => @sent_digest.is_empty() and format.parsed(start) == :partial
-    :literal(_) => @sent_digest.is_empty()
+    :copy_old(_, _) | :literal(_) => @sent_digest.is_empty()
     :digest(left) =>
       ends_with(@pushed, @sent_digest) and @sent_digest.size + left == @digest.value().size
     :failed(_) => true
@@ -28,6 +28,7 @@ spec fn Patcher.resumed(self, state: State, base: [u8], bytes: [u8]) -> Decoded 
   match state {
     :magic(matched) => format.decode(base, delta.magic[..matched] + bytes)
     :instruction(start) => format.run(base, @written, start + bytes)
+    :copy_old(offset, left) => format.perform(base, @written, :copy_old(offset, left), bytes)
     :literal(left) => format.perform(base, @written, :literal(left), bytes)
     :digest(left) => Decoded {
       written: @written,
@@ -75,34 +76,6 @@ spec fn has_read<D: Digest>(
           future.bytes,
           before.resumed(state, future.base, piece + future.bytes),
         )
-    }
-  }
-}
-
-spec fn has_started<D: Digest>(
-  before: Patcher<D>,
-  instruction: Instruction,
-  now: Patcher<D>,
-  next: State,
-) -> Bool {
-  now.fits(next) and every future: Future {
-    if now.may_be_from(next, future.base) {
-      are_from(future.base, before.fetched)
-        and now.expects(
-          next,
-          future.base,
-          future.bytes,
-          format.perform(future.base, before.written, instruction, future.bytes),
-        )
-    }
-  }
-}
-
-spec fn has_copied<D: Digest>(before: Patcher<D>, offset: Int, size: Int, now: Patcher<D>) -> Bool {
-  every future: Future {
-    if are_from(future.base, now.fetched) and 0 <= offset <= offset + size <= future.base.size {
-      are_from(future.base, before.fetched)
-        and now.written == before.written + future.base[offset..offset + size]
     }
   }
 }
