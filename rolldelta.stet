@@ -10,6 +10,7 @@ pub module
 must only panic explicitly
 
 import system
+import ./core/checkpoint
 import ./core/delta_format
 import ./core/differ
 import ./core/digest
@@ -32,6 +33,11 @@ pub type Differ<n, D: Digest> = differ.Differ<n, D>
 pub type FetchSize = patcher.FetchSize
 pub type Patcher<D: Digest> = patcher.Patcher<D>
 pub type PatchError = patcher.PatchError
+
+pub type Interval = patcher.Interval
+pub type Output = patcher.Output
+pub type Checkpoint = checkpoint.Checkpoint
+pub type CheckpointError = checkpoint.CheckpointError
 
 // Returns the signature of `old_data`.
 pub fn sign<n>(

@@ -2,6 +2,7 @@
 part proofs/patcher
 
 import system
+import ./checkpoint { Unfinished }
 import ./delta { Instruction }
 import ./delta_format as format { Decoded }
 import ./digest { Digest, has_added }
@@ -22,6 +23,10 @@ PatchError is Shown {
 }
 
 pub type FetchSize = Size where it > 0
+pub type Interval = Size where it > 0
+
+// One closure takes both, since two couldn't share a buffer that a checkpoint has to flush.
+pub type Output = new_data([u8]) | checkpoint([u8])
 
 pub const default_max_fetch: FetchSize = 1 << 16
 
@@ -47,6 +52,7 @@ pub unique type Patcher<D: Digest> {
   pub readonly max_size: Size,
   digest: D,
   written_size: Size = 0,
+  delta_position: u64 = 0,
   state: State = :magic(0),
   sent_digest: List<u8> = [],
 
@@ -133,6 +139,29 @@ pub fn Patcher.push<D: Digest, E>(
     @is_hopeless(old @pushed + chunk, error)
   }
 
+  @push_with_checkpoints(chunk, none, fetch, output => {
+    if output is :new_data(bytes) { write(bytes) }
+  })
+}
+
+// Does what `push` does, and also hands out a checkpoint each time that the result's size reaches a
+// multiple of `interval`, before any more of it. To survive a power cut, make the new data durable
+// first, and then the checkpoint. If `write` fails on either, so does the rebuild.
+pub fn Patcher.push_with_checkpoints<D: Digest, E>(
+  edit self,
+  chunk: [u8],
+  interval: Interval?,
+  fetch: fn(Size, Size) -> List<u8>? fails E,
+  write: fn(Output) fails E,
+) fails PatchError | E {
+  claim fails == @has_failed()
+  claim if (old self).has_failed() { fails }
+  claim if succeeds { @pushed == old @pushed + chunk }
+
+  claim if (old self).is_in_step() and fails PatchError(error) {
+    @is_hopeless(old @pushed + chunk, error)
+  }
+
   var rest = chunk
   while @state is :copy_old(_, _) or (not rest.is_empty() and @state is not :failed(_)) {
     decreases (rest.size, if @state is :copy_old(_, left) { left + 1 } else { 0 })
@@ -142,14 +171,20 @@ pub fn Patcher.push<D: Digest, E>(
 
     // If `fetch` or `write` fails part of the way through, this is the state that's left.
     state = replace(edit @state, :failed(:interrupted))
-    piece = rest.first_items(wanted_size(state))
+    most = until_checkpoint(@written_size, interval)
+    checkpoint_size = @written_size + most
+    piece = rest.first_items(wanted_size(state, most))
     rest = rest[piece.size..]
     spec before = self
     spec earlier = state
-    next = @step(state, piece, fetch, write)
+    next = @step(state, piece, most, fetch, bytes => write(:new_data(bytes)))
 
     // What `step` claims of one piece carries over to the whole delta.
     proof if (old self).is_in_step() { keeps_step(before, earlier, piece, self, next) }
+    if interval is not none and @written_size == checkpoint_size {
+      write(:checkpoint(@checkpoint(next)))
+    }
+
     @state = next
   }
 
@@ -184,25 +219,43 @@ pub fn Patcher.finish(take self) fails PatchError {
   }
 }
 
-// The most bytes that `step` can take at once.
-fn wanted_size(state: State) -> Int {
+// How many more bytes can be written before a checkpoint is due.
+fn until_checkpoint(written_size: Size, interval: Interval?) -> Interval {
+  if interval is some(size) { size - written_size % size } else { system.no_limit }
+}
+
+// The checkpoint for a Patcher that has just written, and goes on in `state`.
+fn Patcher.checkpoint(self, state: State) -> List<u8> {
+  unfinished: Unfinished = match state {
+    :copy_old(offset, left) => :copy_old(offset, left)
+    :literal(left) => :literal(left)
+    else => :literal(0)
+  }
+
+  checkpoint.encode(@written_size, @delta_position, @old_size, unfinished, @digest.value())
+}
+
+// The most bytes that `step` can take at once, if it may write `most`.
+fn wanted_size(state: State, most: Interval) -> Int {
   match state {
     :copy_old(_, _) => 0
-    :literal(left) => left
+    :literal(left) => min(left, most)
     :digest(left) if left > 0 => left
     else => 1
   }
 }
 
-// Takes in the delta's next bytes, or does part of a copy, and returns the state that follows.
+// Takes in the delta's next bytes, or does part of a copy, and returns the state that follows. It
+// writes no more than `most` bytes.
 fn Patcher.step<D: Digest, E>(
   edit self,
   take state: State,
   piece: [u8],
+  most: Interval,
   fetch: fn(Size, Size) -> List<u8>? fails E,
   write: fn([u8]) fails E,
 ) -> State fails E {
-  require piece.size <= wanted_size(state), piece.size > 0 or state is :copy_old(_, _)
+  require piece.size <= wanted_size(state, most), piece.size > 0 or state is :copy_old(_, _)
 
   claim @state == old @state, @pushed == old @pushed + piece
   claim if (old self).accounts_for_written() { @accounts_for_written() }
@@ -214,6 +267,8 @@ fn Patcher.step<D: Digest, E>(
     has_read(old self, state, piece, self, result)
   }
 
+  @delta_position =
+    @delta_position.checked_add(u64(piece.size)) else panic("the delta is over 2^63 bytes")
   @pushed = proof_only(@pushed + piece)
   match take state {
     :magic(matched) => {
@@ -234,7 +289,7 @@ fn Patcher.step<D: Digest, E>(
       if left > @room() { return :failed(:too_large) }
       if left == 0 { return :instruction([]) }
 
-      size = min(left, @max_fetch)
+      size = min(min(left, most), @max_fetch)
       bytes = @fetch_range(offset, size, fetch) else return :failed(:bad_fetch)
       @emit(bytes, write)
       if size == left { :instruction([]) } else { :copy_old(offset + size, left - size) }
