@@ -23,6 +23,6 @@ None.
 - Bytes after the end of a signature or a delta are refused.
 - A SignatureReader or a Patcher that has failed fails on every later call. That includes a failure of the user's `fetch` or `write`, even in saving a checkpoint, so retry inside those functions.
 - A checkpoint is handed out each time the result's size reaches a multiple of the interval, after those bytes are written and before any more are. There's none at size 0, and none for the size that a rebuild carries on from.
-- Carrying on refuses, in this order and before it writes: a damaged checkpoint, old data of another size, a result that's already known to pass `max_size`, and kept bytes that are missing or wrong. It reads the kept bytes back once, a fetch's size at a time, and never writes them again.
+- Carrying on refuses, in this order and before it writes: a damaged checkpoint, old data of another size, more kept bytes than `max_size`, and kept bytes that are missing or wrong. It reads the kept bytes back once, a fetch's size at a time, and never writes them again.
 - A checkpoint doesn't name its delta. Carrying on with another one is only caught as any wrong delta is, by the digest at the latest.
 - The demo's `rebuild` saves a checkpoint every 64 MiB. If its saved progress is refused, or leads to a refused result, it starts over, once. The target appears only when verified, and no working files remain after a success or a refused delta.

@@ -3,6 +3,8 @@ import crc
 
 pub table CheckpointError | message: Str {
   damaged                 | "the checkpoint is damaged"
+  other_old_size          | "the checkpoint is for old data of another size"
+  wrong_kept_bytes        | "the kept bytes are missing, or aren't what was written"
 }
 
 CheckpointError is Shown {

@@ -2,7 +2,7 @@
 part proofs/patcher
 
 import system
-import ./checkpoint { Unfinished }
+import ./checkpoint { Checkpoint, CheckpointError, Unfinished }
 import ./delta { Instruction }
 import ./delta_format as format { Decoded }
 import ./digest { Digest, has_added }
@@ -116,6 +116,44 @@ pub fn Patcher.new(
   claim result.is_in_step()
 
   Patcher { old_size, max_fetch, max_size, first_digest: proof_only(digest), digest }
+}
+
+// Carries on a rebuild that was cut off. Cut the result to the checkpoint's `kept_size`, and push
+// the delta from its `delta_position` on. The other arguments are as for `new`, and `max_size`
+// counts the kept bytes too.
+//
+// `read_back(offset, size)` returns that range of the result, or none if it's not there. It's asked
+// for each kept byte once, in order, and at most `max_fetch` at a time.
+pub fn Patcher.resume<D: Digest, E>(
+  saved: Checkpoint,
+  old_size: Size,
+  take digest: D,
+  read_back: fn(Size, Size) -> List<u8>? fails E,
+  max_fetch: FetchSize = default_max_fetch,
+  max_size: Size = system.default_decode_limit,
+) -> Patcher<D> fails CheckpointError | PatchError | E {
+  if saved.old_size != old_size { fail CheckpointError.other_old_size }
+  if saved.kept_size > max_size { fail PatchError.too_large }
+
+  // The digest is rebuilt from what's really there, so `finish` never takes the checkpoint's word.
+  var patcher = Patcher.new(old_size, digest, max_fetch, max_size)
+  while patcher.written_size < saved.kept_size {
+    size = min(saved.kept_size - patcher.written_size, max_fetch)
+    bytes = read_back(patcher.written_size, size) else fail CheckpointError.wrong_kept_bytes
+    if bytes.size != size { fail CheckpointError.wrong_kept_bytes }
+    patcher.add_to_result(bytes)
+  }
+
+  if patcher.digest.value() != saved.kept_digest { fail CheckpointError.wrong_kept_bytes }
+
+  // From here on, the unfinished instruction is checked like any in a delta.
+  patcher.delta_position = u64(saved.delta_position)
+  patcher.state = match saved.unfinished {
+    :copy_old(offset, left) => :copy_old(offset, left)
+    :literal(left) => in_literal(left)
+  }
+
+  patcher
 }
 
 // Takes the next chunk of the delta, and passes the new data that it describes to `write`, in
@@ -291,12 +329,14 @@ fn Patcher.step<D: Digest, E>(
 
       size = min(min(left, most), @max_fetch)
       bytes = @fetch_range(offset, size, fetch) else return :failed(:bad_fetch)
-      @emit(bytes, write)
+      @add_to_result(bytes)
+      write(bytes)
       if size == left { :instruction([]) } else { :copy_old(offset + size, left - size) }
     }
     :literal(left) => {
       if piece.size > @room() { return :failed(:too_large) }
-      @emit(piece, write)
+      @add_to_result(piece)
+      write(piece)
       in_literal(left - piece.size)
     }
     :digest(0) => :failed(:damaged)  // Nothing may follow the digest.
@@ -345,8 +385,9 @@ fn Patcher.fetch_range<D: Digest, E>(
   if bytes.size == size { bytes } else { none }
 }
 
-// All output goes through here, so the digest and the limit cover exactly what's written.
-fn Patcher.emit<D: Digest, E>(edit self, bytes: [u8], write: fn([u8]) fails E) fails E {
+// All of the result goes through here, whether it's kept or about to be written, so the digest and
+// the limit cover exactly that.
+fn Patcher.add_to_result(edit self, bytes: [u8]) {
   require bytes.size <= @room()
 
   claim @written == old @written + bytes, @written_size == old @written_size + bytes.size
@@ -355,5 +396,4 @@ fn Patcher.emit<D: Digest, E>(edit self, bytes: [u8], write: fn([u8]) fails E) f
   @digest.add(bytes)
   @written_size += bytes.size
   @written = proof_only(@written + bytes)
-  write(bytes)
 }

@@ -1,5 +1,5 @@
 // Rebuilds with checkpoints, as a program that imports the package makes them.
-import rolldelta { Checkpoint, Digest, Interval, Output, PatchError, Patcher }
+import rolldelta { Checkpoint, CheckpointError, Digest, Interval, Output, PatchError, Patcher }
 import sha256 { Sha256 }
 
 const base: [u8] = "ABCDEFGHIJKLMNOP"
@@ -121,4 +121,109 @@ test "a failed save is passed on, and the rebuild can't go on" {
   ) fails :interrupted
   expect patcher.finish() fails :interrupted
   expect seen.written == "ABCDEFGHIJ".bytes
+
+  later = run(resume(seen.checkpoints[0], seen.written), delta[7..], 5)
+  expect later.error is none and later.written == new_data[5..]
+}
+
+// The checkpoint that keeps this many bytes of `new_data`.
+fn checkpoint_at(size: Interval) -> List<u8> {
+  run(fresh(), delta_for(new_data), size).checkpoints[0]
+}
+
+fn range_of(bytes: [u8], offset: Size, size: Size) -> List<u8>? {
+  bytes.slice(offset, offset + size)?.list()
+}
+
+fn resume(saved: [u8], kept: [u8], old_size: Size = 16, max_size: Size = 1000) -> Patcher<Sha256> {
+  Patcher.resume(
+    Checkpoint.read(saved),
+    old_size,
+    Sha256.new(),
+    (offset, size) => range_of(kept, offset, size),
+    max_size: max_size,
+  )
+}
+
+test "a rebuild carries on from inside a literal" {
+  seen = run(resume(checkpoint_at(15), new_data[..15]), delta_for(new_data).last_items(40), 5)
+  expect seen.error is none and seen.written == "123MNOP".bytes
+  expect seen.checkpoints == [checkpoint_at(20)]
+}
+
+test "a rebuild carries on from inside a copy, with another interval" {
+  delta = delta_for(new_data)
+  seen = run(resume(checkpoint_at(5), new_data[..5]), delta[7..], 6)
+  expect seen.error is none and seen.written == "FGHIJKLxyz123MNOP".bytes
+  expect seen.fetches.all(((offset, _)) => offset >= 5)
+  expect seen.checkpoints == run(fresh(), delta, 6).checkpoints
+}
+
+test "a rebuild carries on from the result's end" {
+  seen = run(resume(checkpoint_at(22), new_data), delta_for(new_data)[18..], 22)
+  expect seen == Run {}
+}
+
+test "a rebuild carries on without checkpoints" {
+  var patcher = resume(checkpoint_at(5), new_data[..5]), written = List<u8>()
+  patcher.push(delta_for(new_data)[7..], fetch_base, bytes => written += bytes)
+  patcher.finish()
+  expect written == new_data[5..]
+}
+
+test "just the kept bytes are read back, once, in pieces no larger than a fetch" {
+  var ranges = List<(Size, Size)>()
+  _ = Patcher.resume(Checkpoint.read(checkpoint_at(15)), 16, Sha256.new(), (offset, size) => {
+    ranges.push((offset, size))
+    range_of(new_data, offset, size)
+  }, max_fetch: 4)
+
+  expect ranges == [(0, 4), (4, 4), (8, 4), (12, 3)]
+}
+
+test "wrong kept bytes, other old data and a damaged checkpoint each have their own error" {
+  saved = checkpoint_at(15)
+  expect resume(saved, "ABCDEFGHIJKLxyQ") fails CheckpointError.wrong_kept_bytes
+  expect resume(saved, new_data[..14]) fails CheckpointError.wrong_kept_bytes
+  expect resume(saved, new_data, old_size: each(15, 17)) fails CheckpointError.other_old_size
+
+  for damaged in [[], saved[..saved.size - 1].list(), saved + [0]] {
+    expect resume(damaged, new_data) fails CheckpointError.damaged
+  }
+
+  for at in 0..saved.size {
+    var changed = copy saved
+    changed[at] ^= 1
+    expect resume(changed, new_data) fails CheckpointError.damaged
+  }
+}
+
+test "a read back that returns too little or too much is refused, and its failure is passed on" {
+  saved = Checkpoint.read(checkpoint_at(15))
+  answer = new_data[..each(0, 14, 16)]
+  expect Patcher.resume(
+    saved,
+    16,
+    Sha256.new(),
+    (_, _) => copy answer,
+  ) fails CheckpointError.wrong_kept_bytes
+  expect Patcher.resume(saved, 16, Sha256.new(), (_, _) => fail DiskError {}) fails DiskError {}
+}
+
+test "max_size counts the kept bytes" {
+  saved = checkpoint_at(15)
+  rest = delta_for(new_data)[12..]
+  expect run(resume(saved, new_data, max_size: 22), rest, 5).error is none
+
+  seen = run(resume(saved, new_data, max_size: 21), rest, 5)
+  expect seen.error == :too_large and "123MNO".bytes.starts_with(seen.written)
+  expect resume(saved, new_data, max_size: 14) fails PatchError.too_large
+}
+
+test "carrying on with another delta, or too little of the right one, is refused" {
+  saved = checkpoint_at(15)
+  other = delta_for("ABCDEFGHIJKLabc123MNOP")
+  expect run(resume(saved, new_data), other.last_items(40), 5).error == :digest_mismatch
+  expect run(resume(saved, new_data), delta_for(new_data)[12..51], 5).error == :truncated
+  expect resume(checkpoint_at(5), new_data).finish() fails :truncated
 }
