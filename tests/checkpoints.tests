@@ -1,4 +1,5 @@
 // Rebuilds with checkpoints, as a program that imports the package makes them.
+import crc
 import rolldelta { Checkpoint, CheckpointError, Digest, Interval, Output, PatchError, Patcher }
 import sha256 { Sha256 }
 
@@ -226,4 +227,118 @@ test "carrying on with another delta, or too little of the right one, is refused
   expect run(resume(saved, new_data), other.last_items(40), 5).error == :digest_mismatch
   expect run(resume(saved, new_data), delta_for(new_data)[12..51], 5).error == :truncated
   expect resume(checkpoint_at(5), new_data).finish() fails :truncated
+}
+
+// A digest that can't be copied, and whose size changes. Its value is its last `most` bytes.
+unique type Tail { most: Size, bytes: List<u8> = [] }
+
+Tail is Digest {
+  fn add(edit self, bytes: [u8]) { @bytes.extend(bytes) }
+  fn value(self) -> List<u8> { @bytes.last_items(@most) }
+}
+
+type Small = Int where 1 <= it <= 9
+type Part = copy_old(offset: Small, size: Small) | literal(size: Small) | empty
+type Fault = none_at_all | cut(u8) | flip(u8, u8) | extra_byte | low_limit(u8)
+
+// How one run is made, and which of its checkpoints the next one carries on from.
+data Attempt { interval: Small, chunk_size: Small, max_fetch: Small, choice: u8 }
+
+// Returns a delta for a Tail digest. A copy may reach past the end of `base`.
+fn delta_with(parts: [Part], digest_size: Size) -> List<u8> {
+  var delta = copy "RDD1".bytes, result = List<u8>()
+  for part in parts.first_items(10) {
+    match part {
+      :copy_old(offset, size) => {
+        delta.extend([1, u8(offset), u8(size)])
+        result.extend(base[offset..].first_items(size))
+      }
+      :literal(size) => {
+        bytes = List.filled_by(size, i => u8(result.size + i))
+        delta += concat([[2, u8(size)], bytes])
+        result += bytes
+      }
+      :empty => delta.extend([2, 0])
+    }
+  }
+
+  digest = result.last_items(digest_size)
+  concat([delta, [0, u8(digest.size)], digest])
+}
+
+test "however often a rebuild is cut off, it ends as it would have" (
+  parts: [Part],
+  fault: Fault,
+  attempts: [Attempt],
+) {
+  most = each(0, 1, 100)
+  var delta = delta_with(parts, most), max_size = 1000
+  match fault {
+    :none_at_all => {}
+    :cut(at) => delta.truncate(Int(at) % delta.size)
+    :flip(at, bits) => delta[Int(at) % delta.size] ^= bits
+    :extra_byte => delta.push(0)
+    :low_limit(limit) => max_size = Int(limit) % 40
+  }
+
+  whole = run(Patcher.new(16, Tail { most }, max_size: max_size), delta, 1)
+  var saved: List<u8>? = none, result = List<u8>()
+  for attempt in attempts.first_items(8) {
+    (kept_size, position) = if saved is some(bytes) { numbers(bytes) } else { (0, 0) }
+    result.truncate(kept_size)
+    patcher = if saved is some(bytes) {
+      Patcher.resume(
+        Checkpoint.read(bytes),
+        16,
+        Tail { most },
+        (offset, size) => range_of(result, offset, size),
+        attempt.max_fetch,
+        max_size,
+      )
+    } else {
+      Patcher.new(16, Tail { most }, attempt.max_fetch, max_size)
+    }
+
+    seen = run(patcher, delta[position..], attempt.interval, attempt.chunk_size)
+    result += seen.written
+    expect seen.error == whole.error
+    if seen.error is none { expect result == whole.written }
+    expect seen.checkpoints
+      == seen.written_sizes.map(size => whole.checkpoints[kept_size + size - 1])
+
+    if not seen.checkpoints.is_empty() {
+      saved = seen.checkpoints[Int(attempt.choice) % seen.checkpoints.size]
+    }
+  }
+}
+
+// Changes one of a checkpoint's numbers, and mends its CRC.
+fn forged(saved: [u8], field: Int, number: u64) -> List<u8> {
+  at = 4 + 8 * field
+  body = concat([saved[..at], number.le_bytes(), saved[at + 8..saved.size - 4]])
+  concat([body, crc.crc32(0, body).le_bytes()])
+}
+
+// `fetch_base` panics outside the old data.
+test "a forged checkpoint keeps to the limits, and can't make a wrong result succeed" {
+  set_time_limit(120s)
+  honest = checkpoint_at(each(5, 12, 15))
+  delta = delta_for(new_data)
+  max_size = each(17, 22, 1 << 56)
+  for field in 0..7 {
+    for number in List.filled_by(24, i => u64(i)) + [1 << 56, 1 << 63, u64.max_value()] {
+      saved = forged(honest, field, number)
+      patcher = resume(saved, new_data, max_size: max_size) catch _ { continue }
+      (kept_size, position) = numbers(saved)
+      seen = run(patcher, delta[if position < delta.size { position } else { 7 }..], 1)
+      expect kept_size + seen.written.size <= max_size
+      if seen.error is none { expect new_data[..kept_size] + seen.written == new_data }
+    }
+  }
+}
+
+test "a checkpoint that vouches for wrong kept bytes doesn't make them succeed" {
+  wrong = "ABCDEFGHIJKLabc123MNOP"
+  saved = run(fresh(), delta_for(wrong), 15).checkpoints[0]
+  expect run(resume(saved, wrong), delta_for(new_data)[12..], 5).error == :digest_mismatch
 }

@@ -1,7 +1,7 @@
 // Each test would exceed its memory limit if the package kept more than it has to.
 import leb128
 import random
-import rolldelta { Differ, Digest, Patcher, SignatureReader, Signer }
+import rolldelta { Checkpoint, Differ, Digest, Patcher, SignatureReader, Signer }
 import sim
 import tasks
 
@@ -101,6 +101,28 @@ test "a Patcher keeps neither a long copy nor a long literal" {
 
   expect written == 2 * total_size
 }
+
+test "a Patcher keeps neither its checkpoints nor the bytes that it reads back" {
+  set_time_limit(120s)
+  delta = concat(["RDD1", [1, 0], [0x80, 0x80, 0x80, 4], [0, 8], u64(total_size).le_bytes()])
+  written = within_limit(() => {
+    var patcher = Patcher.new(total_size, ByteCount {}), saved = List<u8>(), size = 0
+    patcher.push_with_checkpoints(delta, 256, zeros, output => match output {
+      :new_data(bytes) => size += bytes.size
+      :checkpoint(bytes) => if size < total_size { saved = bytes }
+    })
+
+    checkpoint = Checkpoint.read(saved)
+    var resumed = Patcher.resume(checkpoint, total_size, ByteCount {}, zeros), added = 0
+    resumed.push(delta[checkpoint.delta_position..], zeros, bytes => added += bytes.size)
+    resumed.finish()
+    added
+  })
+
+  expect written == 256
+}
+
+fn zeros(_offset: Size, size: Size) -> List<u8>? { List.filled(size, u8(0)) }
 
 test "patch refuses a short delta that describes more than max_size" {
   whole_base: [u8] = [1, 0, 0x80, 0x80, 1]
