@@ -2,6 +2,7 @@
 import io
 import rolldelta { Differ, Patcher, SignatureReader, Signer }
 import sha256 { Sha256 }
+import ./rebuild { rebuild }
 
 fn sign(old_path: Path, signature_path: Path) {
   old_file = io.open(old_path)
@@ -50,10 +51,16 @@ fn main() -> u8 {
     ["patch", base, delta, new, limit] if parse_size("{limit}") is some(max_size) => {
       patch("{base}", "{delta}", "{new}", max_size)
     }
+    ["rebuild", base, delta, new, limit] if parse_size("{limit}") is some(max_size) => {
+      // Two runs would write the same working files, so they take turns.
+      _lock = io.lock("{new.parent_folder()}/")
+      rebuild("{base}", "{delta}", "{new}", max_size)
+    }
     else => {
-      io.print_error(
-        "usage: demo sign OLD SIGNATURE | diff SIGNATURE NEW DELTA | patch OLD DELTA NEW MAX_BYTES"
-      )
+      io.print_error("""
+        usage: demo sign OLD SIGNATURE | diff SIGNATURE NEW DELTA | patch OLD DELTA NEW MAX_BYTES
+               demo rebuild OLD DELTA NEW MAX_BYTES
+        """)
       return 2
     }
   }

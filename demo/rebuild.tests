@@ -1,0 +1,131 @@
+import file_details
+import random
+import system { FakeDisk }
+
+with Fs, Disk, FileInfo, FileControl = FakeDisk.new()
+
+const interval = 500
+const limit = 10_000
+
+fn old_data() -> List<u8> {
+  var rng = random.new(1)
+  rng.bytes(1500)
+}
+
+fn new_data() -> List<u8> { concat([old_data()[700..], [7; 300], old_data()[..700]]) }
+
+fn delta_for(new: [u8]) -> List<u8> {
+  rolldelta.diff(rolldelta.sign(old_data(), sha256.sha256, 100), new, sha256.sha256, Sha256.new())
+}
+
+fn set_up() {
+  io.save("old", old_data())
+  io.save("delta", delta_for(new_data()))
+}
+
+// The disk fills up after the second checkpoint.
+fn stop_partway() {
+  Fs.max_file_size = 1200
+  expect rebuild("old", "delta", "new", limit, interval) fails io.Error { .. }
+  Fs.max_file_size = 1 << 30
+  expect not io.exists("new")
+  expect Checkpoint.read(io.read("new.rolldelta-work/checkpoint")).kept_size == 1000
+}
+
+fn expect_finished() {
+  expect io.read("new") == new_data()
+  expect io.list_names(".") == ["delta", "new", "old"]
+}
+
+test "a rebuild leaves the target, with the permissions that it had, and no working files" {
+  set_up()
+  io.save_private("new", "an earlier version")
+  rebuild("old", "delta", "new", limit, interval)
+  expect_finished()
+  expect file_details.metadata("new", follow: false)?.mode == 0o600
+}
+
+// Starting over would copy the old bytes that are spoiled here.
+test "a second run carries on from the last checkpoint" {
+  set_up()
+  stop_partway()
+  io.open_to_write("old").write_at(700, [0; 800])
+  rebuild("old", "delta", "new", limit, interval)
+  expect_finished()
+}
+
+test "it starts over if its progress is refused" {
+  set_up()
+  stop_partway()
+  file: Path = each("new.rolldelta-work/result", "new.rolldelta-work/checkpoint")
+  match each(0..4) {
+    0 => io.open_to_write(file).write_at(0, [~io.read(file)[0]])
+    1 => io.open_to_write(file).resize(50)
+    2 => io.save(file, [0; 5000])
+    else => io.remove(file)
+  }
+
+  rebuild("old", "delta", "new", limit, interval)
+  expect_finished()
+}
+
+test "it starts over if its progress is from another delta" {
+  set_up()
+  io.save("delta", delta_for(each(old_data(), List.filled(1500, u8(9)))))
+  stop_partway()
+  set_up()
+  rebuild("old", "delta", "new", limit, interval)
+  expect_finished()
+}
+
+test "a refused delta leaves the target as it was, and no working files" {
+  set_up()
+  if each(false, true) { stop_partway() }
+  io.save("new", "an earlier version")
+  delta = io.read("delta")
+  (given, max_size, error) = each(
+    (delta[..delta.size - 1].list(), limit, PatchError.truncated),
+    (concat([delta[..delta.size - 32], [0; 32]]), limit, PatchError.digest_mismatch),
+    (delta, 900, PatchError.too_large),
+  )
+
+  io.save("delta", given)
+  expect rebuild("old", "delta", "new", max_size, interval) fails PatchError(e) and e == error
+  expect io.read("new") == "an earlier version".bytes
+  expect io.list_names(".") == ["delta", "new", "old"]
+}
+
+test "after a power cut at any moment, the progress is sound and a second run finishes" {
+  set_time_limit(120s)
+  set_up()
+  target: Path = each("new", "old")
+  changes = each(0..=60)
+  Disk.power_loss_after = changes
+  was_cut = {
+    rebuild("old", "delta", target, limit, interval)
+    false
+  } catch io.Error(_) {
+    true
+  }
+
+  if changes == 60 { expect not was_cut }
+  Disk.restart(each(0..6))
+
+  folder: Path = "{target}.rolldelta-work"
+  if io.exists("{folder}/checkpoint") and io.exists("{folder}/result") {
+    kept_size = Checkpoint.read(io.read("{folder}/checkpoint")).kept_size
+    expect io.read("{folder}/result").starts_with(new_data()[..kept_size])
+  }
+
+  if io.exists("new") { expect io.read("new") == new_data() }
+  expect io.read("old") == old_data() or io.read(target) == new_data()
+
+  // Once the working files are gone too, there's nothing left to do.
+  if io.exists(folder) or not io.exists(target) or io.read(target) != new_data() {
+    expect was_cut
+    rebuild("old", "delta", target, limit, interval)
+  }
+
+  expect io.read(target) == new_data()
+  expect io.list_names(".").all(name => name is "delta" | "new" | "old")
+}
