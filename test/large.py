@@ -6,6 +6,7 @@ import random
 import struct
 import subprocess
 import tempfile
+import time
 
 BLOCK = 4096
 MIB = 1 << 20
@@ -54,8 +55,68 @@ def signature_that_matches_every_checksum_and_no_hash():
     assert 64 * MIB < round_trip() < 65 * MIB
 
 
+REBUILD = ["./demo", "rebuild", "old", "delta", "target", str(256 * MIB)]
+
+
+def kept_size():
+    try:
+        with open("target.rolldelta-work/checkpoint", "rb") as file:
+            return struct.unpack_from("<Q", file.read(), 4)[0]
+    except FileNotFoundError:
+        return 0
+
+
+def kill_rebuild_after_second_checkpoint():
+    """On a busy machine the rebuild may finish before it's killed, and is then run again."""
+    for _ in range(20):
+        with subprocess.Popen(REBUILD) as process:
+            while process.poll() is None and kept_size() < 128 * MIB:
+                time.sleep(0.001)
+            process.kill()
+        if not os.path.exists("target"):
+            assert process.returncode == -9 and kept_size() >= 128 * MIB
+            return
+        os.remove("target")
+    assert False, "the target was there each time"
+
+
+def finish_rebuild():
+    """Returns how many whole MiB it wrote."""
+    names = set(os.listdir()) - {"target.rolldelta-work"}
+    with subprocess.Popen(REBUILD) as process:
+        os.waitid(os.P_PID, process.pid, os.WEXITED | os.WNOWAIT)
+        with open(f"/proc/{process.pid}/io") as file:
+            written = int(dict(line.split(":") for line in file)["wchar"])
+    assert process.returncode == 0
+    assert set(os.listdir()) == names | {"target"}
+    filecmp.clear_cache()
+    assert filecmp.cmp("old", "target", shallow=False)
+    os.remove("target")
+    return written // MIB
+
+
+def rebuild_that_is_killed():
+    rng = random.Random(2)
+    write_sparse("old", ((i * MIB, rng.randbytes(MIB)) for i in range(256)))
+    demo("sign", "old", "signature")
+    demo("diff", "signature", "old", "delta")
+    assert os.path.getsize("delta") == 45
+
+    kill_rebuild_after_second_checkpoint()
+    left = 256 - kept_size() // MIB
+    assert finish_rebuild() == left <= 128
+
+    kill_rebuild_after_second_checkpoint()
+    with open("target.rolldelta-work/result", "r+b") as file:
+        first = file.read(1)[0]
+        file.seek(0)
+        file.write(bytes([first ^ 1]))
+    assert finish_rebuild() == 256
+
+
 with tempfile.TemporaryDirectory() as folder:
     subprocess.run(["stet", "build", "demo/main.stet", "-o", f"{folder}/demo"], check=True)
     os.chdir(folder)
     image_with_offsets_over_32_bits()
     signature_that_matches_every_checksum_and_no_hash()
+    rebuild_that_is_killed()

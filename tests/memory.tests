@@ -2,6 +2,7 @@
 import leb128
 import random
 import rolldelta { Checkpoint, Differ, Digest, Patcher, SignatureReader, Signer }
+import sha256 { Sha256 }
 import sim
 import tasks
 
@@ -123,6 +124,42 @@ test "a Patcher keeps neither its checkpoints nor the bytes that it reads back" 
 }
 
 fn zeros(_offset: Size, size: Size) -> List<u8>? { List.filled(size, u8(0)) }
+
+// 256 MiB of old data, in which each fetch of the default size is different.
+fn large_range(offset: Size, size: Size) -> List<u8>? {
+  var bytes = List.filled(size, u8(0))
+  bytes[..8].copy_from(u64(offset).le_bytes())
+  bytes
+}
+
+test "a copy of 256 MiB carries on from its third checkpoint, under the same limit" {
+  set_time_limit(120s)
+  mib = 1 << 20
+  var digest = Sha256.new()
+  for offset in 0..256 * mib by 1 << 16 { digest.add(large_range(offset, 1 << 16) else []) }
+  delta = concat(["RDD1", [1, 0], [0x80, 0x80, 0x80, 0x80, 1], [0, 32], digest.digest()])
+
+  var patcher = Patcher.new(256 * mib, Sha256.new()), saved = List<Checkpoint>()
+  patcher.push_with_checkpoints(delta, 64 * mib, large_range, output => {
+    if output is :checkpoint(bytes) { saved.push(Checkpoint.read(bytes)) }
+  })
+
+  expect saved.map(checkpoint => (checkpoint.kept_size / mib, checkpoint.delta_position))
+    == [(64, 11), (128, 11), (192, 11), (256, 11)]
+
+  _ = within_limit(() => {
+    var read_size = 0, written_size = 0
+    var resumed = Patcher.resume(saved[2], 256 * mib, Sha256.new(), (offset, size) => {
+      read_size += size
+      large_range(offset, size)
+    })
+
+    resumed.push(delta[11..], large_range, bytes => written_size += bytes.size)
+    resumed.finish()
+    expect read_size == 192 * mib and written_size == 64 * mib
+    0
+  })
+}
 
 test "patch refuses a short delta that describes more than max_size" {
   whole_base: [u8] = [1, 0, 0x80, 0x80, 1]
