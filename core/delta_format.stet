@@ -3,6 +3,7 @@
 part proofs/delta_format
 
 import leb128
+import ./checkpoint { Unfinished }
 import ./delta { Instruction, Parsed, Range }
 import ./patcher { PatchError }
 
@@ -16,6 +17,14 @@ pub spec type Ending = digest(size: Int, rest: List<u8>) | refused(PatchError)
 pub spec fn decode(base: [u8], bytes: [u8]) -> Decoded {
   if not bytes[..min(4, bytes.size)].is_prefix_of("RDD1".bytes) { return refused([], :not_a_delta) }
   if bytes.size < 4 { refused([], :truncated) } else { run(base, [], bytes[4..]) }
+}
+
+// What the rest of a delta means, for a rebuild that carries on after `kept`.
+pub spec fn resume(base: [u8], kept: [u8], unfinished: Unfinished, bytes: [u8]) -> Decoded {
+  match unfinished {
+    :copy_old(offset, size) => perform(base, kept, :copy_old(offset, size), bytes)
+    :literal(size) => perform(base, kept, :literal(size), bytes)
+  }
 }
 
 // Why the delta has to be refused, if `digest` is the digest of what was written.

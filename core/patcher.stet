@@ -45,6 +45,17 @@ type State =
 
 spec data Fetched { offset: Int, bytes: List<u8> }
 
+// Where a Patcher began. `kept` is what it read back.
+pub spec type Origin = start | resumed(kept: List<u8>, unfinished: Unfinished, position: Size)
+
+// What the bytes that it's pushed mean, to a Patcher that began here.
+pub spec fn Origin.decode(self, base: [u8], bytes: [u8]) -> Decoded {
+  match self {
+    :start => format.decode(base, bytes)
+    :resumed(kept, unfinished, _) => format.resume(base, kept, unfinished, bytes)
+  }
+}
+
 // Turns chunks of a delta into the new data. What it writes is provisional until `finish` succeeds.
 pub unique type Patcher<D: Digest> {
   old_size: Size,
@@ -56,7 +67,9 @@ pub unique type Patcher<D: Digest> {
   state: State = :magic(0),
   sent_digest: List<u8> = [],
 
-  // The digest as it was given, and all that `push` has taken, written and fetched.
+  // The digest as it was given, and all that `push` has taken, written and fetched. `written`
+  // starts with any kept bytes.
+  internal readonly origin: ProofOnly<Origin> = proof_only(:start),
   pub readonly first_digest: ProofOnly<D>,
   pub readonly pushed: ProofOnly<List<u8>> = proof_only([]),
   pub readonly written: ProofOnly<List<u8>> = proof_only([]),
@@ -70,6 +83,9 @@ pub unique type Patcher<D: Digest> {
 pub spec fn Patcher.is_in_step(self) -> Bool {
   @accounts_for_written() and @fits(@state) and @resumes_in(@state)
 }
+
+// Between calls, this is only true of a Patcher that has been resumed and not yet pushed to.
+pub spec fn Patcher.is_copying(self) -> Bool { @state is :copy_old(_, _) }
 
 pub spec fn Patcher.has_failed(self) -> Bool { @state is :failed(_) }
 
@@ -87,7 +103,7 @@ pub spec fn Patcher.was_served(self, base: [u8]) -> Bool {
 pub spec fn Patcher.is_hopeless(self, start: [u8], error: PatchError) -> Bool {
   every future: Future {
     if @was_served(future.base) {
-      @ends_as(format.decode(future.base, start + future.bytes), error)
+      @ends_as(@origin.decode(future.base, start + future.bytes), error)
     }
   }
 }
@@ -132,12 +148,19 @@ pub fn Patcher.resume<D: Digest, E>(
   max_fetch: FetchSize = default_max_fetch,
   max_size: Size = system.default_decode_limit,
 ) -> Patcher<D> fails CheckpointError | PatchError | E {
+  claim if succeeds { result.is_in_step() and result.pushed.is_empty() }
+  claim if succeeds {
+    result.origin == :resumed(result.written, saved.unfinished, saved.delta_position)
+  }
+
   if saved.old_size != old_size { fail CheckpointError.other_old_size }
   if saved.kept_size > max_size { fail PatchError.too_large }
 
   // The digest is rebuilt from what's really there, so `finish` never takes the checkpoint's word.
   var patcher = Patcher.new(old_size, digest, max_fetch, max_size)
   while patcher.written_size < saved.kept_size {
+    invariant patcher.accounts_for_written()
+
     size = min(saved.kept_size - patcher.written_size, max_fetch)
     bytes = read_back(patcher.written_size, size) else fail CheckpointError.wrong_kept_bytes
     if bytes.size != size { fail CheckpointError.wrong_kept_bytes }
@@ -147,6 +170,7 @@ pub fn Patcher.resume<D: Digest, E>(
   if patcher.digest.value() != saved.kept_digest { fail CheckpointError.wrong_kept_bytes }
 
   // From here on, the unfinished instruction is checked like any in a delta.
+  patcher.origin = proof_only(:resumed(patcher.written, saved.unfinished, saved.delta_position))
   patcher.delta_position = u64(saved.delta_position)
   patcher.state = match saved.unfinished {
     :copy_old(offset, left) => :copy_old(offset, left)
@@ -170,7 +194,7 @@ pub fn Patcher.push<D: Digest, E>(
   // A failure can't be undone by a later call, so `finish` can't succeed after one.
   claim fails == @has_failed()
   claim if (old self).has_failed() { fails }
-  claim if succeeds { @pushed == old @pushed + chunk }
+  claim if succeeds { @pushed == old @pushed + chunk and not @is_copying() }
 
   // It only refuses a delta early if no later bytes could change the outcome.
   claim if (old self).is_in_step() and fails PatchError(error) {
@@ -194,7 +218,7 @@ pub fn Patcher.push_with_checkpoints<D: Digest, E>(
 ) fails PatchError | E {
   claim fails == @has_failed()
   claim if (old self).has_failed() { fails }
-  claim if succeeds { @pushed == old @pushed + chunk }
+  claim if succeeds { @pushed == old @pushed + chunk and not @is_copying() }
 
   claim if (old self).is_in_step() and fails PatchError(error) {
     @is_hopeless(old @pushed + chunk, error)
@@ -242,9 +266,9 @@ pub fn Patcher.finish(take self) fails PatchError {
 
   // The outcome is a function of the delta and the old data, so it can't depend on the chunks.
   claim every base: List<u8> {
-    if @is_in_step() and @was_served(base) {
-      (if succeeds { @ends_as(format.decode(base, @pushed), none) })
-        and (if fails error { @ends_as(format.decode(base, @pushed), error) })
+    if @is_in_step() and @was_served(base) and not @is_copying() {
+      (if succeeds { @ends_as(@origin.decode(base, @pushed), none) })
+        and (if fails error { @ends_as(@origin.decode(base, @pushed), error) })
     }
   }
 

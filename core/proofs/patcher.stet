@@ -55,7 +55,12 @@ spec fn Patcher.may_be_from(self, state: State, base: [u8]) -> Bool {
 spec fn Patcher.resumes_in(self, state: State) -> Bool {
   every future: Future {
     if @may_be_from(state, future.base) {
-      @expects(state, future.base, future.bytes, format.decode(future.base, @pushed + future.bytes))
+      @expects(
+        state,
+        future.base,
+        future.bytes,
+        @origin.decode(future.base, @pushed + future.bytes),
+      )
     }
   }
 }
@@ -90,7 +95,7 @@ proof fn keeps_step<D: Digest>(
   require before.resumes_in(state),
     has_read(before, state, piece, now, next),
     state is not :failed(_)
-  require now.pushed == before.pushed + piece
+  require now.pushed == before.pushed + piece, now.origin == before.origin
   claim now.resumes_in(next)
 }
 
@@ -104,7 +109,7 @@ proof fn stays_refused<D: Digest>(patcher: Patcher<D>, unread: [u8]) {
         patcher.state,
         future.base,
         unread + future.bytes,
-        format.decode(future.base, patcher.pushed + unread + future.bytes),
+        patcher.origin.decode(future.base, patcher.pushed + unread + future.bytes),
       )
     }
   }
@@ -114,7 +119,7 @@ proof fn ends_here<D: Digest>(patcher: Patcher<D>) {
   require patcher.is_in_step()
   claim every base: List<u8> {
     if patcher.was_served(base) {
-      patcher.expects(patcher.state, base, [], format.decode(base, patcher.pushed))
+      patcher.expects(patcher.state, base, [], patcher.origin.decode(base, patcher.pushed))
     }
   }
 }
@@ -144,7 +149,7 @@ pub proof fn was_refused<D: Digest>(
 ) {
   require patcher.is_in_step(), patcher.was_served(base), patcher.is_hopeless(start, error)
 
-  spec decoded = format.decode(base, start + later)
+  spec decoded = patcher.origin.decode(base, start + later)
   claim (error == :too_large) == (decoded.written.size > patcher.max_size)
   claim if error != :too_large
       and patcher.first_digest.value_after(decoded.written) is some(value) {
@@ -152,6 +157,6 @@ pub proof fn was_refused<D: Digest>(
   }
 
   future = Future { base, bytes: later }
-  prove patcher.ends_as(format.decode(future.base, start + future.bytes), error)
+  prove patcher.ends_as(patcher.origin.decode(future.base, start + future.bytes), error)
   digest.adds_up(patcher.digest, patcher.first_digest, patcher.written, [])
 }
