@@ -1,4 +1,6 @@
 // Where a rebuild has got to, as bytes that its caller can save. README.md lays them out.
+part proofs/checkpoint
+
 import crc
 
 pub table CheckpointError | message: Str {
@@ -42,6 +44,12 @@ pub fn encode(
   unfinished: Unfinished,
   kept_digest: [u8],
 ) -> List<u8> {
+  claim result.size == kept_digest.size + 64
+  claim if Size.of(delta_position) is some(position) {
+    meaning(result)
+      == Checkpoint { kept_size, delta_position: position, old_size, unfinished, kept_digest }
+  }
+
   (tag, offset, left) = match unfinished {
     :copy_old(offset, size) => (copy_tag, offset, size)
     :literal(size) => (literal_tag, 0, size)
@@ -62,6 +70,9 @@ pub fn encode(
 
 // Reads the bytes that a Patcher handed out.
 pub fn Checkpoint.read(bytes: [u8]) -> Checkpoint fails CheckpointError {
+  claim terminates
+  claim if succeeds { meaning(bytes) == result } else { meaning(bytes) is none }
+
   parse(bytes) else fail :damaged
 }
 
