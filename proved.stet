@@ -1,11 +1,14 @@
 // Laws about several calls. This file has no "pub module" line, so users can't import it.
+part proved_checkpoints
+
 import sha256 { Sha256 }
 import system
+import ./core/checkpoint { Checkpoint, CheckpointError }
 import ./core/delta { Instruction }
 import ./core/delta_format
 import ./core/differ { Differ }
 import ./core/digest { Digest, Later }
-import ./core/patcher { FetchSize, PatchError, Patcher }
+import ./core/patcher { FetchSize, Interval, PatchError, Patcher }
 import ./core/signature { Signature }
 import ./core/signature_format
 import ./core/signature_reader { SignatureError, SignatureReader }
@@ -81,7 +84,7 @@ pub fn round_trip_in_chunks<n, D: Digest + Copy>(
 }
 
 fn cut(bytes: [u8], sizes: [Size]) -> List<List<u8>> {
-  claim joined(result) == bytes
+  claim joined(result) == bytes, not result.is_empty()
 
   var chunks = List<List<u8>>(), rest = bytes
   for size in sizes {

@@ -45,6 +45,9 @@ type State =
 
 spec data Fetched { offset: Int, bytes: List<u8> }
 
+// A checkpoint, and all of the result that came before it.
+spec data Saved { bytes: List<u8>, kept: List<u8> }
+
 // Where a Patcher began. `kept` is what it read back.
 pub spec type Origin = start | resumed(kept: List<u8>, unfinished: Unfinished, position: Size)
 
@@ -74,18 +77,34 @@ pub unique type Patcher<D: Digest> {
   pub readonly pushed: ProofOnly<List<u8>> = proof_only([]),
   pub readonly written: ProofOnly<List<u8>> = proof_only([]),
   fetched: ProofOnly<List<Fetched>> = proof_only([]),
+  saved: ProofOnly<List<Saved>> = proof_only([]),
 } where written_size <= max_size
   claim every pub method {
     if (old self).is_in_step() { @is_in_step() }
   }
 
 // This is true between calls.
-pub spec fn Patcher.is_in_step(self) -> Bool {
-  @accounts_for_written() and @fits(@state) and @resumes_in(@state)
+pub spec fn Patcher.is_in_step(self) -> Bool { @is_in_step_with(@state) }
+
+spec fn Patcher.is_in_step_with(self, state: State) -> Bool {
+  @accounts_for_written()
+    and @fits(state)
+    and @resumes_in(state)
+    and @delta_position == @first_position() + @pushed.size
+}
+
+// The position in the whole delta of the first byte that it was pushed.
+pub spec fn Patcher.first_position(self) -> Int {
+  if @origin is :resumed(_, _, position) { position } else { 0 }
 }
 
 // Between calls, this is only true of a Patcher that has been resumed and not yet pushed to.
 pub spec fn Patcher.is_copying(self) -> Bool { @state is :copy_old(_, _) }
+
+// Whether it handed out the checkpoint `bytes` when the result was `kept`.
+pub spec fn Patcher.has_saved(self, bytes: [u8], kept: [u8]) -> Bool {
+  @saved.has(Saved { bytes, kept })
+}
 
 pub spec fn Patcher.has_failed(self) -> Bool { @state is :failed(_) }
 
@@ -129,7 +148,7 @@ pub fn Patcher.new(
   max_fetch: FetchSize = default_max_fetch,
   max_size: Size = system.default_decode_limit,
 ) -> Patcher<D> {
-  claim result.is_in_step()
+  claim result.is_in_step(), result.saves_soundly()
 
   Patcher { old_size, max_fetch, max_size, first_digest: proof_only(digest), digest }
 }
@@ -148,7 +167,10 @@ pub fn Patcher.resume<D: Digest, E>(
   max_fetch: FetchSize = default_max_fetch,
   max_size: Size = system.default_decode_limit,
 ) -> Patcher<D> fails CheckpointError | PatchError | E {
-  claim if succeeds { result.is_in_step() and result.pushed.is_empty() }
+  claim if succeeds {
+    result.is_in_step() and result.saves_soundly() and result.pushed.is_empty()
+  }
+
   claim if succeeds {
     result.origin == :resumed(result.written, saved.unfinished, saved.delta_position)
   }
@@ -224,12 +246,17 @@ pub fn Patcher.push_with_checkpoints<D: Digest, E>(
     @is_hopeless(old @pushed + chunk, error)
   }
 
+  // Each checkpoint stands for the part of the delta that came before it.
+  claim if (old self).is_in_step() and (old self).saves_soundly() { @saves_soundly() }
+  claim @pushed.is_prefix_of(old @pushed + chunk)
+
   var rest = chunk
   while @state is :copy_old(_, _) or (not rest.is_empty() and @state is not :failed(_)) {
     decreases (rest.size, if @state is :copy_old(_, left) { left + 1 } else { 0 })
     invariant @pushed + rest == old @pushed + chunk
     invariant if old @state is :failed(_) { @state is :failed(_) }
     invariant if (old self).is_in_step() { @is_in_step() }
+    invariant if (old self).is_in_step() and (old self).saves_soundly() { @saves_soundly() }
 
     // If `fetch` or `write` fails part of the way through, this is the state that's left.
     state = replace(edit @state, :failed(:interrupted))
@@ -287,14 +314,25 @@ fn until_checkpoint(written_size: Size, interval: Interval?) -> Interval {
 }
 
 // The checkpoint for a Patcher that has just written, and goes on in `state`.
-fn Patcher.checkpoint(self, state: State) -> List<u8> {
+fn Patcher.checkpoint(edit self, state: State) -> List<u8> {
+  claim @saved == old @saved + [Saved { bytes: result, kept: @written }]
+  claim if (old self).saves_soundly() and @is_in_step_with(state) and follows_write(state) {
+    @saves_soundly()
+  }
+
   unfinished: Unfinished = match state {
     :copy_old(offset, left) => :copy_old(offset, left)
     :literal(left) => :literal(left)
     else => :literal(0)
   }
 
-  checkpoint.encode(@written_size, @delta_position, @old_size, unfinished, @digest.value())
+  bytes = checkpoint.encode(@written_size, @delta_position, @old_size, unfinished, @digest.value())
+  proof if @is_in_step_with(state) and follows_write(state) {
+    is_sound_here(self, state, unfinished, bytes)
+  }
+
+  @saved = proof_only(@saved + [Saved { bytes, kept: @written }])
+  bytes
 }
 
 // The most bytes that `step` can take at once, if it may write `most`.
@@ -320,6 +358,9 @@ fn Patcher.step<D: Digest, E>(
   require piece.size <= wanted_size(state, most), piece.size > 0 or state is :copy_old(_, _)
 
   claim @state == old @state, @pushed == old @pushed + piece
+  claim @delta_position == old @delta_position + piece.size
+  claim if succeeds and @written_size > old @written_size { follows_write(result) }
+  claim if (old self).saves_soundly() { @saves_soundly() }
   claim if (old self).accounts_for_written() { @accounts_for_written() }
   claim if succeeds and (old self).fits(state) { @fits(result) }
   claim if succeeds

@@ -160,3 +160,110 @@ pub proof fn was_refused<D: Digest>(
   prove patcher.ends_as(patcher.origin.decode(future.base, start + future.bytes), error)
   digest.adds_up(patcher.digest, patcher.first_digest, patcher.written, [])
 }
+
+// The states that a Patcher can be in just after it has written.
+spec fn follows_write(state: State) -> Bool {
+  state is :copy_old(_, _) | :literal(_) or state == :instruction([])
+}
+
+// Whether a rebuild that carries on from `bytes`, with `kept` read back, would be accepted, and
+// would find the same in the rest of `delta` as one that read it all.
+pub spec fn is_sound<D: Digest>(
+  bytes: [u8],
+  kept: [u8],
+  base: [u8],
+  delta: [u8],
+  digest: D,
+  max_size: Size,
+) -> Bool {
+  opaque
+  saved = checkpoint.meaning(bytes) else return false
+  saved.old_size == base.size
+    and saved.kept_size == kept.size <= max_size
+    and (if digest.value_after(kept) is some(value) { saved.kept_digest == value })
+    and saved.delta_position <= delta.size
+    and format.resume(base, kept, saved.unfinished, delta[saved.delta_position..])
+      == format.decode(base, delta)
+}
+
+// Whether a Patcher that began where this one did can stand for one that reads all of `delta`.
+pub spec fn Patcher.stands_for(self, base: [u8], delta: [u8]) -> Bool {
+  @first_position() <= delta.size <= 1 << 56
+    and @origin.decode(base, delta[@first_position()..]) == format.decode(base, delta)
+}
+
+// Whether all that it has been pushed and has fetched is from this delta and this old data.
+pub spec fn Patcher.is_partway(self, base: [u8], delta: [u8]) -> Bool {
+  @stands_for(base, delta)
+    and @pushed.is_prefix_of(delta[@first_position()..])
+    and base.size == @old_size
+    and are_from(base, @fetched)
+}
+
+// Whether every checkpoint so far is sound, whatever the rest of the delta turns out to be.
+pub spec fn Patcher.saves_soundly(self) -> Bool {
+  every whole: Future {
+    if @is_partway(whole.base, whole.bytes) {
+      every saved in @saved {
+        is_sound(saved.bytes, saved.kept, whole.base, whole.bytes, @first_digest, @max_size)
+      }
+    }
+  }
+}
+
+proof fn is_sound_here<D: Digest>(
+  patcher: Patcher<D>,
+  state: State,
+  unfinished: Unfinished,
+  bytes: [u8],
+) {
+  require patcher.is_in_step_with(state), follows_write(state)
+  require match state {
+    :copy_old(offset, left) => unfinished == :copy_old(offset, left)
+    :literal(left) => unfinished == :literal(left)
+    else => unfinished == :literal(0)
+  }
+
+  require if patcher.delta_position <= 1 << 56 {
+    checkpoint.meaning(bytes) is some(saved)
+      and saved.kept_size == patcher.written_size
+      and saved.delta_position == patcher.delta_position
+      and saved.old_size == patcher.old_size
+      and saved.unfinished == unfinished
+      and saved.kept_digest == patcher.digest.value()
+  }
+
+  claim every whole: Future {
+    if patcher.is_partway(whole.base, whole.bytes) {
+      is_sound(
+        bytes, patcher.written, whole.base, whole.bytes, patcher.first_digest, patcher.max_size,
+      )
+    }
+  } by {
+    future = Future { base: whole.base, bytes: whole.bytes[Int(patcher.delta_position)..] }
+    prove patcher.pushed + future.bytes == whole.bytes[patcher.first_position()..]
+    prove patcher.expects(
+      state,
+      future.base,
+      future.bytes,
+      patcher.origin.decode(future.base, patcher.pushed + future.bytes),
+    )
+    prove patcher.resumed(state, future.base, future.bytes)
+      == format.resume(future.base, patcher.written, unfinished, future.bytes)
+    digest.adds_up(patcher.digest, patcher.first_digest, patcher.written, [])
+  }
+}
+
+pub proof fn saved_soundly<D: Digest>(
+  patcher: Patcher<D>,
+  base: [u8],
+  delta: [u8],
+  bytes: [u8],
+  kept: [u8],
+) {
+  require patcher.saves_soundly(), patcher.is_partway(base, delta), patcher.has_saved(bytes, kept)
+  claim is_sound(bytes, kept, base, delta, patcher.first_digest, patcher.max_size)
+
+  whole = Future { base, bytes: delta }
+  prove patcher.is_partway(whole.base, whole.bytes)
+}
