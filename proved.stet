@@ -8,7 +8,7 @@ import ./core/delta { Instruction }
 import ./core/delta_format
 import ./core/differ { Differ }
 import ./core/digest { Digest, Later }
-import ./core/patcher { FetchSize, Interval, PatchError, Patcher }
+import ./core/patcher { FetchSize, Interval, Output, PatchError, Patcher }
 import ./core/signature { Signature }
 import ./core/signature_format
 import ./core/signature_reader { SignatureError, SignatureReader }

@@ -134,7 +134,7 @@ internal spec fn Patcher.ends_as(self, decoded: Decoded, error: PatchError?) -> 
   error != :too_large and decoded.written == @written and decoded.error(@digest.value()) == error
 }
 
-spec fn ends_with(bytes: [u8], end: [u8]) -> Bool {
+pub spec fn ends_with(bytes: [u8], end: [u8]) -> Bool {
   end.size <= bytes.size and bytes[bytes.size - end.size..] == end
 }
 
@@ -173,6 +173,15 @@ pub fn Patcher.resume<D: Digest, E>(
 
   claim if succeeds {
     result.origin == :resumed(result.written, saved.unfinished, saved.delta_position)
+  }
+
+  // It only accepts old data of the same size, and kept bytes that have the checkpoint's digest.
+  claim if succeeds {
+    saved.old_size == old_size and result.written.size == saved.kept_size
+  }
+
+  claim if succeeds and digest.value_after(result.written) is some(value) {
+    value == saved.kept_digest
   }
 
   if saved.old_size != old_size { fail CheckpointError.other_old_size }
