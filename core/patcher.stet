@@ -259,12 +259,21 @@ pub fn Patcher.push_with_checkpoints<D: Digest, E>(
   claim if (old self).is_in_step() and (old self).saves_soundly() { @saves_soundly() }
   claim @pushed.is_prefix_of(old @pushed + chunk)
 
+  // There's one for each multiple of the interval that the result's size reaches.
+  claim if succeeds and interval is some(size) {
+    @saved.size - old @saved.size == @written_size / size - old @written_size / size
+  }
+
   var rest = chunk
   while @state is :copy_old(_, _) or (not rest.is_empty() and @state is not :failed(_)) {
     decreases (rest.size, if @state is :copy_old(_, left) { left + 1 } else { 0 })
     invariant @pushed + rest == old @pushed + chunk
     invariant if old @state is :failed(_) { @state is :failed(_) }
     invariant if (old self).is_in_step() { @is_in_step() }
+    invariant if interval is some(size) {
+      @saved.size - old @saved.size == @written_size / size - old @written_size / size
+    }
+
     invariant if (old self).is_in_step() and (old self).saves_soundly() { @saves_soundly() }
 
     // If `fetch` or `write` fails part of the way through, this is the state that's left.
@@ -368,6 +377,7 @@ fn Patcher.step<D: Digest, E>(
 
   claim @state == old @state, @pushed == old @pushed + piece
   claim @delta_position == old @delta_position + piece.size
+  claim old @written_size <= @written_size <= old @written_size + most
   claim if succeeds and @written_size > old @written_size { follows_write(result) }
   claim if (old self).saves_soundly() { @saves_soundly() }
   claim if (old self).accounts_for_written() { @accounts_for_written() }
