@@ -9,7 +9,7 @@ import subprocess
 import tempfile
 
 PROGRAM = """\
-import local/rolldelta { Digest }
+import local/rolldelta { Checkpoint, Digest, Patcher }
 import sha256 { Sha256 }
 
 // Nothing says that this hash or this digest never panics, or that the loop ends.
@@ -33,6 +33,38 @@ OwnDigest is Digest {
   fn value(self) -> List<u8> { @total.le_bytes().list() }
 }
 
+// Rebuilds with checkpoints, and then once more from the last of them.
+fn rebuilt_twice(base: [u8], delta: [u8]) -> List<u8> {
+  var patcher = Patcher.new(base.size, OwnDigest {}), result = List<u8>(), saved = List<u8>()
+  patcher.push_with_checkpoints(
+    delta,
+    5000,
+    (offset, size) => base.slice(offset, offset + size)?.list(),
+    output => match output {
+      :new_data(bytes) => result.extend(bytes)
+      :checkpoint(bytes) => saved = bytes
+    },
+  )
+
+  checkpoint = Checkpoint.read(saved)
+  var resumed = Patcher.resume(
+    checkpoint,
+    base.size,
+    OwnDigest {},
+    (offset, size) => result.slice(offset, offset + size)?.list(),
+  )
+
+  result.truncate(checkpoint.kept_size)
+  resumed.push(
+    delta[checkpoint.delta_position..],
+    (offset, size) => base.slice(offset, offset + size)?.list(),
+    bytes => result.extend(bytes),
+  )
+
+  resumed.finish()
+  result
+}
+
 fn main() {
   old_map = "Mill Lane, open. ".repeat(1000)
   new_map = "Quay Street, closed. {old_map}"
@@ -44,6 +76,7 @@ fn main() {
   own_signature = rolldelta.sign(old_map, own_hash, block_size: 64)
   own_delta = rolldelta.diff(own_signature, new_map, own_hash, OwnDigest {})
   Console.print("{rolldelta.patch(old_map, own_delta, OwnDigest {}) == new_map.bytes}")
+  Console.print("{rebuilt_twice(old_map, own_delta) == new_map.bytes}")
 }
 """
 
@@ -60,4 +93,4 @@ with tempfile.TemporaryDirectory() as folder:
     with open("src/main.stet", "w") as file:
         file.write(PROGRAM)
     stet("prove", "--thorough")
-    assert stet("run", "src/main.stet", stdout=subprocess.PIPE).stdout == "true\ntrue\n"
+    assert stet("run", "src/main.stet", stdout=subprocess.PIPE).stdout == "true\n" * 3
