@@ -70,8 +70,8 @@ pub unique type Patcher<D: Digest> {
   state: State = :magic(0),
   sent_digest: List<u8> = [],
 
-  // The digest as it was given, and all that `push` has taken, written and fetched. `written`
-  // starts with any kept bytes.
+  // Where it began, the digest as it was given, and all that it has taken, written, fetched and
+  // handed out to save. `written` starts with any kept bytes.
   internal readonly origin: ProofOnly<Origin> = proof_only(:start),
   pub readonly first_digest: ProofOnly<D>,
   pub readonly pushed: ProofOnly<List<u8>> = proof_only([]),
@@ -90,7 +90,7 @@ spec fn Patcher.is_in_step_with(self, state: State) -> Bool {
   @accounts_for_written()
     and @fits(state)
     and @resumes_in(state)
-    and @delta_position == @first_position() + @pushed.size
+    and @delta_position == u64.wrap(@first_position() + @pushed.size)
 }
 
 // The position in the whole delta of the first byte that it was pushed.
@@ -190,6 +190,7 @@ pub fn Patcher.resume<D: Digest, E>(
   // The digest is rebuilt from what's really there, so `finish` never takes the checkpoint's word.
   var patcher = Patcher.new(old_size, digest, max_fetch, max_size)
   while patcher.written_size < saved.kept_size {
+    decreases saved.kept_size - patcher.written_size
     invariant patcher.accounts_for_written()
 
     size = min(saved.kept_size - patcher.written_size, max_fetch)
@@ -376,7 +377,7 @@ fn Patcher.step<D: Digest, E>(
   require piece.size <= wanted_size(state, most), piece.size > 0 or state is :copy_old(_, _)
 
   claim @state == old @state, @pushed == old @pushed + piece
-  claim @delta_position == old @delta_position + piece.size
+  claim @delta_position == u64.wrap(old @delta_position + piece.size)
   claim old @written_size <= @written_size <= old @written_size + most
   claim if succeeds and @written_size > old @written_size { follows_write(result) }
   claim if (old self).saves_soundly() { @saves_soundly() }
@@ -389,8 +390,9 @@ fn Patcher.step<D: Digest, E>(
     has_read(old self, state, piece, self, result)
   }
 
-  @delta_position =
-    @delta_position.checked_add(u64(piece.size)) else panic("the delta is over 2^63 bytes")
+  // The format keeps this modulo 2^64. Testing for an overflow that no real delta reaches would add
+  // a panic to every rebuild, which an importer's `must not panic` would refuse.
+  @delta_position +%= u64(piece.size)
   @pushed = proof_only(@pushed + piece)
   match take state {
     :magic(matched) => {

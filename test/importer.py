@@ -65,7 +65,18 @@ fn rebuilt_twice(base: [u8], delta: [u8]) -> List<u8> {
   result
 }
 
+// No checkpoint and no length of stream can make a rebuild panic.
+fn carry_on(saved: [u8], chunk: [u8], count: Int) {
+  claim never panics
+
+  var patcher = Patcher.resume(Checkpoint.read(saved), 0, Sha256.new(), (_, _) => copy chunk)
+  for _ in 0..count { patcher.push_with_checkpoints(chunk, 1, (_, _) => none, _ => {}) }
+  patcher.finish()
+}
+
 fn main() {
+  carry_on("", "", 0) catch _ {}
+
   old_map = "Mill Lane, open. ".repeat(1000)
   new_map = "Quay Street, closed. {old_map}"
 
