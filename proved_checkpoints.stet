@@ -277,12 +277,16 @@ pub fn watch_resumed<D: Digest, E>(
   }
 
   var read_back_size = 0, new_data = List<u8>()
-  var patching = Patcher.resume(saved, old_size, digest, (offset, size) => {
-    read_back_size = max(read_back_size, size)
-    bytes = try read_back(offset, size)
-    new_data.extend(bytes)
-    bytes
-  }, max_fetch, max_size) catch _ {
+  var patching = resume_watched(
+    saved,
+    old_size,
+    digest,
+    max_fetch,
+    max_size,
+    read_back,
+    edit read_back_size,
+    edit new_data,
+  ) catch _ {
     return SeenResumed { read_back_size }
   }
 
@@ -293,6 +297,7 @@ pub fn watch_resumed<D: Digest, E>(
     invariant if has_write_failed { patching.has_failed() }
     invariant patching.has_failed() or patching.pushed == joined(chunks[..done])
 
+    prove joined(chunks[..done + 1]) == joined(chunks[..done]) + chunk
     patching.push_with_checkpoints(
       chunk,
       interval,
@@ -316,6 +321,35 @@ pub fn watch_resumed<D: Digest, E>(
   var has_finished = true
   patching.finish() catch _ { has_finished = false }
   SeenResumed { fetch_end, fetch_size, read_back_size, new_data, has_write_failed, has_finished }
+}
+
+fn resume_watched<D: Digest, E>(
+  saved: Checkpoint,
+  old_size: Size,
+  take digest: D,
+  max_fetch: FetchSize,
+  max_size: Size,
+  read_back: fn(Size, Size) -> List<u8>? fails E,
+  edit read_back_size: Int,
+  edit kept: List<u8>,
+) -> Patcher<D> {
+  proved require read_back_size == 0, kept.is_empty()
+
+  claim read_back_size <= max_fetch
+  claim if succeeds {
+    result.written == kept and result.is_in_step() and result.pushed.is_empty()
+  }
+
+  claim if succeeds {
+    identical(result.first_digest, digest) and result.max_size == max_size
+  }
+
+  Patcher.resume(saved, old_size, digest, (offset, size) => {
+    read_back_size = max(read_back_size, size)
+    bytes = try read_back(offset, size)
+    kept.extend(bytes)
+    bytes
+  }, max_fetch, max_size)
 }
 
 // Carrying on ends, and so does a push with checkpoints, if the caller's functions do.
