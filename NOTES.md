@@ -26,3 +26,5 @@ None.
 - Carrying on refuses, in this order and before it writes: a damaged checkpoint, old data of another size, more kept bytes than `max_size`, and kept bytes that are missing or wrong. It reads the kept bytes back once, a fetch's size at a time, and never writes them again.
 - A checkpoint doesn't name its delta. Carrying on with another one is only caught as any wrong delta is, by the digest at the latest.
 - The demo's `rebuild` saves a checkpoint every 64 MiB. If its saved progress is refused, or leads to a refused result, it starts over, once. The target appears only when verified, and no working files remain after a success or a refused delta.
+- `rebuild` keeps its working files after a failure of the disk, so that it can carry on. If an earlier run was stopped after it moved the result into place, it checks the target's digest and only cleans up.
+- Rebuilds whose targets are in one folder take turns. A target keeps its permissions, but one that's a symbolic link is replaced by the file.

@@ -47,6 +47,58 @@ For data that doesn't fit in memory, `push` chunks of any size, and then call `f
 
 The last argument is `max_size`, the most bytes that the result may have.
 
+## Carrying on after a cut
+A streaming rebuild can hand out checkpoints, and carry on from one later, even in another process. Call `push_with_checkpoints` in place of `push`. Each time the result's size reaches a multiple of the interval, it hands one out, before it writes any more.
+
+```stet
+patcher.push_with_checkpoints(chunk, 64 << 20, fetch, output => match output {
+  :new_data(bytes) => result.add(bytes)
+  :checkpoint(bytes) => {
+    result.sync()
+    io.save("checkpoint", bytes)
+  }
+})
+```
+
+To carry on, give `Patcher.resume` the checkpoint, a fresh digest and a way to read the result back. It reads the kept bytes once, `max_fetch` at a time. Its `max_size` counts them too. The interval can differ from the last run's.
+
+```stet
+saved = Checkpoint.read(io.read("checkpoint"))
+var patcher = Patcher.resume(
+  saved,
+  old_file.size(),
+  Sha256.new(),
+  (offset, size) => result.read_exact(offset, size),
+  max_size: max_size,
+)
+
+result.resize(saved.kept_size)
+// Push the delta from saved.delta_position on, and then call finish.
+```
+
+| Before anything is written | It fails with |
+|-|-|
+| The checkpoint is cut short, lengthened or has a byte changed | `CheckpointError.damaged`, from `Checkpoint.read` |
+| The old data has another size | `CheckpointError.other_old_size` |
+| More is kept than `max_size` | `PatchError.too_large` |
+| The kept bytes are missing, or have another digest than they had | `CheckpointError.wrong_kept_bytes` |
+
+A checkpoint doesn't identify the delta or the old data's contents. If either has changed, the result is refused as it would be for a wrong delta, by `finish` at the latest. Start over then, as after a refused checkpoint.
+
+**To survive a power cut, save in this order:**
+1. At a checkpoint, flush and sync all of the result so far. The file's name has to be durable too.
+2. Then replace the saved checkpoint atomically and durably, as `io.save` does.
+3. To carry on, cut the result to `kept_size` before you add to it.
+4. Once `finish` succeeds, sync the result and rename it into place. Only then remove the checkpoint.
+
+Saving in another order can cost you the progress, since `resume` refuses kept bytes that were lost. Leave the old data as it is until the end.
+
+[demo/rebuild.stet](demo/rebuild.stet) does this, with a checkpoint every 64 MiB:
+
+    tmp/demo rebuild old.img update.delta rebuilt.img 8000000000
+
+Stop it at any moment, and run it again with the same arguments. It keeps its working files in the folder rebuilt.img.rolldelta-work, and removes that after a success or a refused delta. If its progress is refused, or leads to a refused result, it starts over, once. The delta has to be a file, and not a pipe.
+
 ## Your hash and digest
 Both sides have to use the same ones. The strong hash is any named `fn([u8]) -> [u8; n]`. The digest is std's `Sha256`, or a type of yours whose value doesn't depend on how the bytes are divided among calls of `add`:
 
@@ -68,30 +120,36 @@ A block is 1 byte to 16 MiB. Each takes 9 + n bytes in a signature, and about 24
 On one core of a Xeon, with SHA-256 and 2 GiB files, the demo signs and patches at about 900 MB/s in 13 MB of memory. It diffs in about 30 MB, at 550 MB/s where the data is unchanged and 185 MB/s where nothing matches.
 
 ## What's proved
-[proved.stet](proved.stet) has the laws about whole streams.
+[proved.stet](proved.stet) has the laws about whole streams, and [proved_checkpoints.stet](proved_checkpoints.stet) those about carrying on.
 
 - **Signing, diffing and patching succeed and give exactly the new data,** unless some new bytes have an old block's strong hash and aren't that block. That holds in memory, and however each of the four streams is cut.
 - **Chunks change nothing.** The signature and the delta are the same bytes, and a reader or a Patcher gives the same result or the same error, whatever `max_fetch` is. For a Patcher, that's if each fetch returns its range of one unchanging base and no write fails.
 - **A rebuild only succeeds if the delta ends with the digest of exactly what was written,** whatever the delta and the base are. It can't succeed after any `push` or any `write` has failed.
+- **However often a rebuild is cut off, carrying on from any of its checkpoints gives the result or the error of an uninterrupted one,** given the same old data, delta and limit. None of those checkpoints is refused, and each run may have its own interval, chunks and fetch size.
+- **Whatever the checkpoint is, a rebuild that carries on only succeeds if the kept bytes as read back, and then all that was written, have the digest that the delta ends with.** Those never pass `max_size` together, and no more than `max_fetch` is read back at a time.
+- A checkpoint is 64 bytes more than the digest, and is read as it was written. One that's cut short, lengthened or has one byte changed is refused. So are old data of another size, and kept bytes with another digest.
+- A `push_with_checkpoints` that succeeds hands out as many checkpoints as the multiples of the interval that it reaches.
 - A rebuild never writes more than `max_size`, and that limit only stops a delta that describes more.
 - Signatures and deltas are written and read as the formats below say, and a malformed one is refused.
 - The search finds the first full block that's there, and only passes one over within an eighth of a block after a window that has a block's checksum but not its hash. That covers the fast checksum, rolling it, the index and its filter. A Differ sends each match as a copy.
-- No signature, delta or data makes an index or a sum in this package go out of range. The one explicit panic is for signing over 2^56 bytes.
+- No signature, delta, checkpoint or data makes an index or a sum in this package go out of range. The one explicit panic is for signing over 2^56 bytes.
 - A Patcher only fetches within `old_size`, and at most `max_fetch` bytes at a time.
 - After a `push`, a Signer holds less than a block of data and a Differ at most its buffer's size, and neither holds any output.
-- `sign`, `diff` and `patch` always end, and so does each `push` and `finish`.
+- `sign`, `diff` and `patch` always end, and so does each `push`, `push_with_checkpoints`, `resume` and `finish`.
 
 ### Where the proofs stop
 - They're checked for SHA-256, and for sample hash sizes of 1, 3 and 16 bytes. They suppose that your own functions return, and that std keeps its claims.
-- The round trip, the delta's bytes, a Patcher's errors and the digest of what was written are proved for `Sha256`, and for any digest whose value doesn't depend on where its input is cut. A digest says that by the optional `value_after` in [core/digest.stet](core/digest.stet). Nothing checks it of one that leaves that out, as the example above does.
-- That a Patcher fetches the right ranges and writes the right bytes is proved for functions that work in memory. The demo's use of files is only tested.
+- The round trip, the delta's bytes, a Patcher's errors, carrying on and the digests of what was kept and written are proved for `Sha256`, and for any digest whose value doesn't depend on where its input is cut. A digest says that by the optional `value_after` in [core/digest.stet](core/digest.stet). Nothing checks it of one that leaves that out, as the example above does.
+- That a Patcher fetches and reads back the right ranges and writes the right bytes is proved for functions that work in memory. The demo's use of files is only tested.
 - They say nothing of how well a hash or a digest resists collisions, or of how small a delta is. Data on which the rolling checksum keeps colliding, such as a large table of bit parities, can be sent again in full.
 
 ## What's only tested
-- Total memory. tests/memory.tests passes 8 MiB or more through a Signer, a Differ and a Patcher, each under a limit of 1 MiB, and checks that `patch` stops at `max_size` under the same limit. A signature of 16,000 blocks has to fit in it too. Larger ones were measured by hand.
+- Total memory. tests/memory.tests passes 8 MiB or more through a Signer, a Differ and a Patcher, each under a limit of 1 MiB, and checks that `patch` stops at `max_size` under the same limit. A Patcher that reads back 192 MiB has to fit in it too, and so does a signature of 16,000 blocks. Larger signatures were measured by hand.
 - Unchanged data is one copy, and less than a block is sent again for each edge of a change.
-- With a real digest, a wrong base or a damaged delta is refused unless it gives the new data.
-- test/large.py runs the demo on an image of over 4 GiB, and on a signature that's meant to stall it.
+- With a real digest, a wrong base or a damaged delta is refused unless it gives the new data, as a base does whose wrong part is never copied.
+- Each checkpoint comes exactly at its multiple, and is the same bytes whatever the chunks and fetches are. Kept bytes are read back only once, and each refusal has the error in the table above.
+- The demo's `rebuild` finishes after a simulated power cut at each of its writes, a kill or a failing disk, and two runs at once take turns.
+- test/large.py runs the demo on an image of over 4 GiB, and on a signature that's meant to stall it. It also kills a `rebuild` of 256 MiB, and counts what the next run writes.
 - test/importer.py proves and runs a program that imports the package with its own hash and digest.
 
 ## Formats
@@ -111,3 +169,13 @@ The checksum starts at 0, and each byte makes it `(checksum + byte) * 0x9e3779b9
 | A copy | 1, varint offset, varint size |
 | A literal | 2, varint size, the bytes |
 | End | 0, varint size, the digest of the new data |
+
+| Checkpoint | Bytes |
+|-|-|
+| Header | `RDC1` |
+| Progress | u64 bytes of the result to keep, u64 delta position, u64 size of the old data |
+| What's left of the current instruction | for a copy, u64 1, u64 offset, u64 size; otherwise u64 2, u64 0, u64 size of the rest of the literal |
+| Digest | u64 size, the digest of the kept bytes |
+| End | u32 CRC-32 (as in gzip) of all that's before it |
+
+The delta position is just past the last byte of the delta that was needed to write the kept bytes. An instruction that's finished is written as a literal with 0 left. No number may be over 2^56. The CRC catches damage, but not forgery.
