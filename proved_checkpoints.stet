@@ -49,6 +49,8 @@ pub fn patch_in_attempts<D: Digest + Copy>(
 
   var progress: Progress? = none
   for attempt in earlier {
+    // A run from a sound checkpoint only hands out sound ones, so the number of cuts doesn't
+    // matter.
     invariant is_sound(progress, old_data, delta_bytes, digest, max_size)
 
     _ = make_attempt(

@@ -47,13 +47,5 @@ pub proof fn refuses_changed_byte(bytes: [u8], at: Int, byte: u8) {
   claim meaning(bytes.with_item_at(at, byte)) is none
 
   end = bytes.size - 4
-  changed = bytes.with_item_at(at, byte)
-  if at < end {
-    crc.crc32_shows_change(0, bytes[..end], at, byte)
-    prove changed[..end] == bytes[..end].with_item_at(at, byte)
-    prove changed.load_le32(end) == bytes.load_le32(end)
-  } else {
-    prove changed[..end] == bytes[..end]
-    prove changed.load_le32(end) != bytes.load_le32(end)
-  }
+  if at < end { crc.crc32_shows_change(0, bytes[..end], at, byte) }
 }

@@ -242,15 +242,6 @@ proof fn is_sound_here<D: Digest>(
   } by {
     future = Future { base: whole.base, bytes: whole.bytes[Int(patcher.delta_position)..] }
     prove patcher.pushed + future.bytes == whole.bytes[patcher.first_position()..]
-    prove patcher.expects(
-      state,
-      future.base,
-      future.bytes,
-      patcher.origin.decode(future.base, patcher.pushed + future.bytes),
-    )
-    prove patcher.resumed(state, future.base, future.bytes)
-      == format.resume(future.base, patcher.written, unfinished, future.bytes)
-    digest.adds_up(patcher.digest, patcher.first_digest, patcher.written, [])
   }
 }
 
@@ -263,7 +254,4 @@ pub proof fn saved_soundly<D: Digest>(
 ) {
   require patcher.saves_soundly(), patcher.is_partway(base, delta), patcher.has_saved(bytes, kept)
   claim is_sound(bytes, kept, base, delta, patcher.first_digest, patcher.max_size)
-
-  whole = Future { base, bytes: delta }
-  prove patcher.is_partway(whole.base, whole.bytes)
 }
