@@ -128,7 +128,7 @@ On one core of a Xeon, with SHA-256 and 2 GiB files, the demo signs and patches 
 - **However often a rebuild is cut off, carrying on from any of its checkpoints gives the result or the error of an uninterrupted one,** given the same old data, delta and limit. None of those checkpoints is refused, and each run may have its own interval, chunks and fetch size.
 - **Whatever the checkpoint is, a rebuild that carries on only succeeds if the kept bytes as read back, and then all that was written, have the digest that the delta ends with.** Those never pass `max_size` together, and no more than `max_fetch` is read back at a time.
 - A checkpoint is 64 bytes more than the digest, and is read as it was written. One that's cut short, lengthened or has one byte changed is refused. So are old data of another size, and kept bytes with another digest.
-- A `push_with_checkpoints` that succeeds hands out as many checkpoints as the multiples of the interval that it reaches.
+- A `push_with_checkpoints` that succeeds makes one checkpoint for each multiple of the interval that it reaches. Handing them to you is only tested.
 - A rebuild never writes more than `max_size`, and that limit only stops a delta that describes more.
 - Signatures and deltas are written and read as the formats below say, and a malformed one is refused.
 - The search finds the first full block that's there, and only passes one over within an eighth of a block after a window that has a block's checksum but not its hash. That covers the fast checksum, rolling it, the index and its filter. A Differ sends each match as a copy.
@@ -147,7 +147,7 @@ On one core of a Xeon, with SHA-256 and 2 GiB files, the demo signs and patches 
 - Total memory. tests/memory.tests passes 8 MiB or more through a Signer, a Differ and a Patcher, each under a limit of 1 MiB, and checks that `patch` stops at `max_size` under the same limit. A Patcher that reads back 192 MiB has to fit in it too, and so does a signature of 16,000 blocks. Larger signatures were measured by hand.
 - Unchanged data is one copy, and less than a block is sent again for each edge of a change.
 - With a real digest, a wrong base or a damaged delta is refused unless it gives the new data, as a base does whose wrong part is never copied.
-- Each checkpoint comes exactly at its multiple, and is the same bytes whatever the chunks and fetches are. Kept bytes are read back only once, and each refusal has the error in the table above.
+- Each checkpoint is handed out exactly at its multiple, and is the same bytes whatever the chunks and fetches are. Kept bytes are read back only once, and each refusal has the error in the table above.
 - The demo's `rebuild` finishes after a simulated power cut at each of its writes, a kill or a failing disk, and two runs at once take turns.
 - test/large.py runs the demo on an image of over 4 GiB, and on a signature that's meant to stall it. It also kills a `rebuild` of 256 MiB, and counts what the next run writes.
 - test/importer.py proves and runs a program that imports the package with its own hash and digest.
