@@ -14,7 +14,7 @@ CheckpointError is Shown {
 }
 
 // What's left of the instruction that wrote the last kept byte. A finished one is an empty literal.
-pub type Unfinished = copy_old(offset: Size, size: Size) | literal(size: Size)
+pub type Unfinished = copy_old(offset: Size, size: Size) | literal(size: Size) | zeros(size: Size)
 
 // A checkpoint that has been read. It may be forged, so nothing relies on its numbers.
 pub type Checkpoint {
@@ -35,6 +35,7 @@ const crc_size = 4
 
 const copy_tag: u64 = 1
 const literal_tag: u64 = 2
+const zeros_tag: u64 = 3
 
 // The user's digest may be weak or empty, so a checkpoint has a CRC and a length of its own.
 pub fn encode(
@@ -53,6 +54,7 @@ pub fn encode(
   (tag, offset, left) = match unfinished {
     :copy_old(offset, size) => (copy_tag, offset, size)
     :literal(size) => (literal_tag, 0, size)
+    :zeros(size) => (zeros_tag, 0, size)
   }
 
   var bytes = copy magic
@@ -87,6 +89,7 @@ fn parse(bytes: [u8]) -> Checkpoint? {
   unfinished: Unfinished = match bytes.load_le64(28) {
     checkpoint.copy_tag => :copy_old(offset, left)
     checkpoint.literal_tag if offset == 0 => :literal(left)
+    checkpoint.zeros_tag if offset == 0 => :zeros(left)
     else => return none
   }
 

@@ -24,6 +24,7 @@ pub spec fn resume(base: [u8], kept: [u8], unfinished: Unfinished, bytes: [u8]) 
   match unfinished {
     :copy_old(offset, size) => perform(base, kept, :copy_old(offset, size), bytes)
     :literal(size) => perform(base, kept, :literal(size), bytes)
+    :zeros(size) => perform(base, kept, :zeros(size), bytes)
   }
 }
 
@@ -65,6 +66,7 @@ pub spec fn perform(base: [u8], written: [u8], instruction: Instruction, rest: [
     :copy_old(offset, size) => run(base, written + base[offset..offset + size], rest)
     :literal(size) if size > rest.size => refused(written + rest, :truncated)
     :literal(size) => run(base, written + rest[..size], rest[size..])
+    :zeros(size) => run(base, written + repeated_byte(0, size), rest)
     :digest(size) => Decoded { written, ending: :digest(size, rest) }
   }
 }
@@ -76,7 +78,7 @@ pub spec fn refused(written: [u8], error: PatchError) -> Decoded {
 // The instruction that `bytes` start with.
 pub spec fn parsed(bytes: [u8]) -> Parsed {
   tag = bytes.first() else return :partial
-  if tag > 2 { return :invalid }
+  if tag > 3 { return :invalid }
 
   unreadable: Parsed = if bytes.size < 21 { :partial } else { :invalid }
   if leb128.end(bytes[1..], 0) == 0 { return unreadable }
@@ -84,6 +86,7 @@ pub spec fn parsed(bytes: [u8]) -> Parsed {
   if first > 1 << 56 { return :invalid }
   if tag == 0 { return :whole(:digest(first)) }
   if tag == 2 { return :whole(:literal(first)) }
+  if tag == 3 { return :whole(:zeros(first)) }
 
   rest = bytes[1 + leb128.end(bytes[1..], 0)..]
   if leb128.end(rest, 0) == 0 { return unreadable }
@@ -104,6 +107,7 @@ pub spec fn encoding(instruction: Instruction) -> [u8] {
   match instruction {
     :copy_old(offset, size) => [1] + leb128.encoding(offset) + leb128.encoding(size)
     :literal(size) => [2] + leb128.encoding(size)
+    :zeros(size) => [3] + leb128.encoding(size)
     :digest(size) => [0] + leb128.encoding(size)
   }
 }

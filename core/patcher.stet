@@ -30,16 +30,20 @@ pub type Output = new_data([u8]) | checkpoint([u8])
 
 pub const default_max_fetch: FetchSize = 1 << 16
 
+// A run is written from here, so it takes no memory, however large it and `max_fetch` are.
+const zero_piece: List<u8> = List.filled(1 << 16, u8(0))
+
 type MagicPosition = Size where it < delta.magic.size
 type PartialInstruction = List<u8> where it.size < delta.max_instruction_size
 type LiteralSize = Size where it > 0
 
-// The part of the delta that its next byte belongs to, or a copy that has to be done first.
+// The part of the delta that its next byte belongs to, or a copy or a run that has to come first.
 type State =
   | magic(matched: MagicPosition)
   | instruction(start: PartialInstruction)
   | copy_old(offset: Size, left: Size)
   | literal(left: LiteralSize)
+  | zeros(left: Size)
   | digest(left: Size)
   | failed(PatchError)
 
@@ -98,8 +102,9 @@ pub spec fn Patcher.first_position(self) -> Int {
   if @origin is :resumed(_, _, position) { position } else { 0 }
 }
 
-// Between calls, this is only true of a Patcher that has been resumed and not yet pushed to.
-pub spec fn Patcher.is_copying(self) -> Bool { @state is :copy_old(_, _) }
+// Whether it's inside a copy or a run. Between calls, this is only true of a Patcher that has been
+// resumed and not yet pushed to.
+pub spec fn Patcher.is_copying(self) -> Bool { @state is :copy_old(_, _) | :zeros(_) }
 
 // Whether it handed out the checkpoint `bytes` when the result was `kept`.
 pub spec fn Patcher.has_saved(self, bytes: [u8], kept: [u8]) -> Bool {
@@ -138,7 +143,8 @@ pub spec fn ends_with(bytes: [u8], end: [u8]) -> Bool {
   end.size <= bytes.size and bytes[bytes.size - end.size..] == end
 }
 
-// `digest` has to start as the Differ's did. A long copy is fetched `max_fetch` bytes at a time.
+// `digest` has to start as the Differ's did. A long copy is fetched `max_fetch` bytes at a time,
+// and a run of zeros is written in pieces that are no larger.
 //
 // A short delta can describe a huge result, so pass `max_size` for one from a stranger. `write` is
 // never given more than that in all.
@@ -207,6 +213,7 @@ pub fn Patcher.resume<D: Digest, E>(
   patcher.state = match saved.unfinished {
     :copy_old(offset, left) => :copy_old(offset, left)
     :literal(left) => in_literal(left)
+    :zeros(left) => :zeros(left)
   }
 
   patcher
@@ -266,8 +273,8 @@ pub fn Patcher.push_with_checkpoints<D: Digest, E>(
   }
 
   var rest = chunk
-  while @state is :copy_old(_, _) or (not rest.is_empty() and @state is not :failed(_)) {
-    decreases (rest.size, if @state is :copy_old(_, left) { left + 1 } else { 0 })
+  while needs_no_input(@state) or (not rest.is_empty() and @state is not :failed(_)) {
+    decreases (rest.size, if @state is :copy_old(_, left) | :zeros(left) { left + 1 } else { 0 })
     invariant @pushed + rest == old @pushed + chunk
     invariant if old @state is :failed(_) { @state is :failed(_) }
     invariant if (old self).is_in_step() { @is_in_step() }
@@ -318,7 +325,8 @@ pub fn Patcher.finish(take self) fails PatchError {
 
   match @state {
     :digest(0) => if @sent_digest != @digest.value() { fail :digest_mismatch }
-    :magic(_) | :instruction(_) | :copy_old(_, _) | :literal(_) | :digest(_) => fail :truncated
+    :magic(_) | :instruction(_) | :copy_old(_, _) | :literal(_) | :zeros(_) | :digest(_) =>
+      fail :truncated
     :failed(error) => fail error
   }
 }
@@ -338,6 +346,7 @@ fn Patcher.checkpoint(edit self, state: State) -> List<u8> {
   unfinished: Unfinished = match state {
     :copy_old(offset, left) => :copy_old(offset, left)
     :literal(left) => :literal(left)
+    :zeros(left) => :zeros(left)
     else => :literal(0)
   }
 
@@ -350,18 +359,20 @@ fn Patcher.checkpoint(edit self, state: State) -> List<u8> {
   bytes
 }
 
+fn needs_no_input(state: State) -> Bool { state is :copy_old(_, _) | :zeros(_) }
+
 // The most bytes that `step` can take at once, if it may write `most`.
 fn wanted_size(state: State, most: Interval) -> Int {
   match state {
-    :copy_old(_, _) => 0
+    :copy_old(_, _) | :zeros(_) => 0
     :literal(left) => min(left, most)
     :digest(left) if left > 0 => left
     else => 1
   }
 }
 
-// Takes in the delta's next bytes, or does part of a copy, and returns the state that follows. It
-// writes no more than `most` bytes.
+// Takes in the delta's next bytes, or does part of a copy or a run, and returns the state that
+// follows. It writes no more than `most` bytes.
 fn Patcher.step<D: Digest, E>(
   edit self,
   take state: State,
@@ -370,7 +381,7 @@ fn Patcher.step<D: Digest, E>(
   fetch: fn(Size, Size) -> List<u8>? fails E,
   write: fn([u8]) fails E,
 ) -> State fails E {
-  require piece.size <= wanted_size(state, most), piece.size > 0 or state is :copy_old(_, _)
+  require piece.size <= wanted_size(state, most), piece.size > 0 or needs_no_input(state)
 
   claim @state == old @state, @pushed == old @pushed + piece
   claim @delta_position == u64.wrap(old @delta_position + piece.size)
@@ -421,6 +432,15 @@ fn Patcher.step<D: Digest, E>(
       write(piece)
       in_literal(left - piece.size)
     }
+    :zeros(left) => {
+      if left > @room() { return :failed(:too_large) }
+      if left == 0 { return :instruction([]) }
+
+      bytes = zero_piece.first_items(min(min(left, most), @max_fetch))
+      @add_to_result(bytes)
+      write(bytes)
+      if bytes.size == left { :instruction([]) } else { :zeros(left - bytes.size) }
+    }
     :digest(0) => :failed(:damaged)  // Nothing may follow the digest.
     :digest(left) => {
       @sent_digest.extend(piece)
@@ -434,6 +454,7 @@ fn Patcher.start(self, instruction: Instruction) -> State {
   match instruction {
     :copy_old(offset, size) => :copy_old(offset, size)
     :literal(size) => in_literal(size)
+    :zeros(size) => :zeros(size)
 
     // The size is tested now so that a delta can't fill memory with an endless digest.
     :digest(size) => if size == @digest.value().size {

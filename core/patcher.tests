@@ -55,6 +55,38 @@ test "a copy that's too large is refused before any of it is fetched" {
   expect patcher.push(whole_base, failing_fetch, discard) fails PatchError.too_large
 }
 
+test "runs may be empty, short or side by side, and fetch nothing" (sizes: [u8]) {
+  new = concat([[0; 5], "a", [0; 130]])
+  bytes = concat(["RDD1", [3, 0], [3, 3], [3, 2], [2, 1], "a", [3, 0x82, 1], [0, 0x88, 1], new])
+  var patcher = Patcher.new(10, Verbatim {}), output = List<u8>()
+  for chunk in cut(bytes, sizes.map(size => size % 6)) {
+    patcher.push(chunk, failing_fetch, piece => output.extend(piece))
+  }
+
+  patcher.finish()
+  expect output == new
+}
+
+// The size of each write.
+fn pieces_of(instruction: [u8], max_fetch: FetchSize) -> List<Int> {
+  var patcher = Patcher.new(0, Verbatim {}, max_fetch), sizes = List<Int>()
+  patcher.push(concat(["RDD1", instruction]), failing_fetch, bytes => sizes.push(bytes.size))
+  sizes
+}
+
+test "a run is written in pieces of at most a fetch, and at most 64 KiB" {
+  expect pieces_of([3, 0], 4).is_empty()
+  expect pieces_of([3, 9], 4) == [4, 4, 1]
+  expect pieces_of([3, 0x81, 0x80, 8], 1 << 56) == [65_536, 65_536, 1]
+}
+
+test "a run that's too large is refused before any of it is written" {
+  var patcher = Patcher.new(0, Verbatim {}, max_fetch: 2, max_size: 9), written = 0
+  runs = concat(["RDD1", [3, 4], [3, 6]])
+  expect patcher.push(runs, fetch_digits, bytes => written += bytes.size) fails :too_large
+  expect written == 4
+}
+
 test "a wrong base is caught if the delta copies what's wrong" {
   expect rebuilt("012X456789", [sample]) fails :digest_mismatch
   expect rebuilt("012345678", [sample]) fails :outside_old_data
@@ -78,7 +110,7 @@ test "a delta with any bit flipped is refused" {
 test "a malformed delta is refused" {
   largest = concat([[0xff; 7], [0x7f]])
   expect rebuilt(digits, ["RDS1".bytes]) fails :not_a_delta
-  expect rebuilt(digits, [concat(["RDD1", [3]])]) fails :damaged
+  expect rebuilt(digits, [concat(["RDD1", [4]])]) fails :damaged
   expect rebuilt(digits, [sample + [0]]) fails :damaged
   expect rebuilt(digits, [concat(["RDD1", [1], largest, largest])]) fails :outside_old_data
   expect rebuilt(digits, [concat(["RDD1", [2], largest, "ab"])]) fails :truncated
@@ -109,5 +141,13 @@ test "a rebuild can't succeed after a failed write" {
   var patcher = Patcher.new(10, Verbatim {})
   expect patcher.push(sample[..7], fetch_digits, _ => fail DiskError {}) fails DiskError {}
   expect patcher.push(sample[7..], fetch_digits, discard) fails :interrupted
+  expect patcher.finish() fails :interrupted
+}
+
+test "a rebuild can't succeed after a failed write of zeros" {
+  var patcher = Patcher.new(0, Verbatim {})
+  run = concat(["RDD1", [3, 1]])
+  expect patcher.push(run, fetch_digits, _ => fail DiskError {}) fails DiskError {}
+  expect patcher.push([0, 1, 0], fetch_digits, discard) fails :interrupted
   expect patcher.finish() fails :interrupted
 }

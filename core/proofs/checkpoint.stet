@@ -23,14 +23,18 @@ pub spec fn meaning(bytes: [u8]) -> Checkpoint? {
   if not is_intact(bytes) or bytes.size > 1 << 48 { return none }
   offset = try Size.of(number(bytes, 4))
   left = try Size.of(number(bytes, 5))
-  tag = number(bytes, 3)
-  if tag != 1 and (tag != 2 or offset != 0) { return none }
+  unfinished: Unfinished = match number(bytes, 3) {
+    1 => :copy_old(offset, left)
+    2 if offset == 0 => :literal(left)
+    3 if offset == 0 => :zeros(left)
+    else => return none
+  }
 
   Checkpoint {
     kept_size: try Size.of(number(bytes, 0)),
     delta_position: try Size.of(number(bytes, 1)),
     old_size: try Size.of(number(bytes, 2)),
-    unfinished: if tag == 1 { :copy_old(offset, left) } else { :literal(left) },
+    unfinished,
     kept_digest: bytes[60..bytes.size - 4],
   }
 }

@@ -16,7 +16,7 @@ spec fn Patcher.fits(self, state: State) -> Bool {
   match state {
     :magic(_) => @sent_digest.is_empty() and @written.is_empty()
     :instruction(start) => @sent_digest.is_empty() and format.parsed(start) == :partial
-    :copy_old(_, _) | :literal(_) => @sent_digest.is_empty()
+    :copy_old(_, _) | :literal(_) | :zeros(_) => @sent_digest.is_empty()
     :digest(left) =>
       ends_with(@pushed, @sent_digest) and @sent_digest.size + left == @digest.value().size
     :failed(_) => true
@@ -30,6 +30,7 @@ spec fn Patcher.resumed(self, state: State, base: [u8], bytes: [u8]) -> Decoded 
     :instruction(start) => format.run(base, @written, start + bytes)
     :copy_old(offset, left) => format.perform(base, @written, :copy_old(offset, left), bytes)
     :literal(left) => format.perform(base, @written, :literal(left), bytes)
+    :zeros(left) => format.perform(base, @written, :zeros(left), bytes)
     :digest(left) => Decoded {
       written: @written,
       ending: :digest(@sent_digest.size + left, @sent_digest + bytes),
@@ -163,7 +164,7 @@ pub proof fn was_refused<D: Digest>(
 
 // The states that a Patcher can be in just after it has written.
 spec fn follows_write(state: State) -> Bool {
-  state is :copy_old(_, _) | :literal(_) or state == :instruction([])
+  state is :copy_old(_, _) | :literal(_) | :zeros(_) or state == :instruction([])
 }
 
 // Whether a rebuild that carries on from `bytes`, with `kept` read back, would be accepted, and
@@ -221,6 +222,7 @@ proof fn is_sound_here<D: Digest>(
   require match state {
     :copy_old(offset, left) => unfinished == :copy_old(offset, left)
     :literal(left) => unfinished == :literal(left)
+    :zeros(left) => unfinished == :zeros(left)
     else => unfinished == :literal(0)
   }
 
