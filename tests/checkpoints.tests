@@ -160,6 +160,25 @@ test "a rebuild carries on from inside a copy, with another interval" {
   expect seen.checkpoints == run(fresh(), delta, 6).checkpoints
 }
 
+const padded: List<u8> = concat(["ABCD", [0; 41], "MNOP"])
+
+fn padded_delta() -> List<u8> {
+  concat(["RDD1", [1, 0, 4], [3, 41], [3, 0], [1, 12, 4], [0, 32], sha256.sha256(padded)])
+}
+
+test "a rebuild carries on from inside a run, and from its end" {
+  whole = run(fresh(), padded_delta(), 15)
+  expect whole.checkpoints.map(numbers) == [(15, 9), (30, 9), (45, 9)]
+  for index, saved in whole.checkpoints {
+    seen = run(resume(saved, padded), padded_delta()[9..], 15)
+    expect seen.error is none and seen.written == padded[15 * (index + 1)..]
+    expect seen.fetches == [(12, 4)]
+    expect seen.checkpoints == whole.checkpoints[index + 1..]
+  }
+
+  expect resume(whole.checkpoints[0], padded).finish() fails :truncated
+}
+
 test "a rebuild carries on from the result's end" {
   seen = run(resume(checkpoint_at(22), new_data), delta_for(new_data)[18..], 22)
   expect seen == Run {}
@@ -238,7 +257,7 @@ Tail is Digest {
 }
 
 type Small = Int where 1 <= it <= 9
-type Part = copy_old(offset: Small, size: Small) | literal(size: Small) | empty
+type Part = copy_old(offset: Small, size: Small) | literal(size: Small) | zeros(size: u8) | empty
 type Fault = none_at_all | cut(u8) | flip(u8, u8) | extra_byte | low_limit(u8)
 
 // How one run is made, and which of its checkpoints the next one carries on from.
@@ -257,6 +276,10 @@ fn delta_with(parts: [Part], digest_size: Size) -> List<u8> {
         bytes = List.filled_by(size, i => u8(result.size + i))
         delta += concat([[2, u8(size)], bytes])
         result += bytes
+      }
+      :zeros(size) => {
+        delta.extend([3, size % 10])
+        result.grow_by(size % 10, 0)
       }
       :empty => delta.extend([2, 0])
     }
@@ -335,6 +358,12 @@ test "a forged checkpoint keeps to the limits, and can't make a wrong result suc
       if seen.error is none { expect new_data[..kept_size] + seen.written == new_data }
     }
   }
+}
+
+test "a forged rest of a run can't pass max_size" {
+  saved = forged(run(fresh(), padded_delta(), 15).checkpoints[0], 5, each(u64(35), 1 << 56))
+  seen = run(resume(saved, padded, max_size: 49), padded_delta()[9..], 15)
+  expect seen == Run { error: :too_large }
 }
 
 test "a checkpoint that vouches for wrong kept bytes doesn't make them succeed" {

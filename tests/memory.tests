@@ -103,6 +103,18 @@ test "a Patcher keeps neither a long copy nor a long literal" {
   expect written == 2 * total_size
 }
 
+test "a Patcher doesn't keep a long run, even if it may fetch that much" {
+  delta = concat(["RDD1", [3, 0x80, 0x80, 0x80, 4], [0, 8], u64(total_size).le_bytes()])
+  written = within_limit(() => {
+    var patcher = Patcher.new(0, ByteCount {}, max_fetch: total_size), size = 0
+    patcher.push(delta, (_, _) => none, bytes => size += bytes.size)
+    patcher.finish()
+    size
+  })
+
+  expect written == total_size
+}
+
 test "a Patcher keeps neither its checkpoints nor the bytes that it reads back" {
   set_time_limit(120s)
   delta = concat(["RDD1", [1, 0], [0x80, 0x80, 0x80, 4], [0, 8], u64(total_size).le_bytes()])
@@ -170,7 +182,7 @@ test "patch refuses a short delta that describes more than max_size" {
   })
 }
 
-type Part = copies(size: u16, count: u8) | literal(size: u8)
+type Part = copies(size: u16, count: u8) | literal(size: u8) | zeros(size: u32)
 
 // Returns a delta against any 64 KiB of old data, and the size of what it describes.
 fn delta_with(parts: [Part]) -> (List<u8>, Int) {
@@ -186,6 +198,11 @@ fn delta_with(parts: [Part]) -> (List<u8>, Int) {
         delta.push(2)
         leb128.put(edit delta, size)
         delta.grow_by(size, 0)
+        total += size
+      }
+      :zeros(size) => {
+        delta.push(3)
+        leb128.put(edit delta, size)
         total += size
       }
     }
