@@ -67,23 +67,37 @@ pub fn parse(bytes: [u8]) -> Parsed {
 
 pub data Range { start: Size, end: Size } where start <= end
 
-// A Writer as claims see it: the parts that it has written, and a copy that may still grow.
-pub spec data Draft { closed: List<Part> = [], open_copy: Range? = none }
+// A Writer as claims see it: the parts that it has written, and then those that may still grow.
+pub spec data Draft {
+  closed: List<Part> = [],
+  open_copy: Range? = none,
+  open_literal: List<u8> = [],
+}
 
-pub spec fn Draft.parts(self) -> [Part] {
+// The delta's parts, if it ends here.
+pub spec fn Draft.parts(self) -> [Part] { @with_literal_closed().through_copy() }
+
+// The parts that come before the open literal.
+spec fn Draft.through_copy(self) -> [Part] {
   if @open_copy is some(range) { @closed + [Part.copy_old(range)] } else { @closed }
 }
 
 pub spec fn Draft.with_copy(self, range: Range) -> Draft {
-  if @open_copy is some(open) and open.end == range.start {
-    Draft { closed: @closed, open_copy: Range { start: open.start, end: range.end } }
+  before = @with_literal_closed()
+  if before.open_copy is some(open) and open.end == range.start {
+    Draft { closed: before.closed, open_copy: Range { start: open.start, end: range.end } }
   } else {
     Draft { closed: @parts(), open_copy: range }
   }
 }
 
 pub spec fn Draft.with_literal(self, bytes: [u8]) -> Draft {
-  if bytes.is_empty() { self } else { Draft { closed: @parts() + [Part.literal(bytes)] } }
+  Draft { ..self, open_literal: @open_literal + bytes }
+}
+
+pub spec fn Draft.with_literal_closed(self) -> Draft {
+  if @open_literal.is_empty() { return self }
+  Draft { closed: @through_copy() + [Part.literal(@open_literal)] }
 }
 
 // A copy adds just its range of the old data, even if it's joined to the one before.
@@ -97,10 +111,13 @@ pub proof fn literal_adds(draft: Draft, bytes: [u8], base: [u8], done: [u8]) {
   claim format.describe(draft.with_literal(bytes).parts(), base, done + bytes)
 }
 
-// Writes a delta, and joins the copies of neighboring ranges into one.
+// Writes a delta, and joins neighboring literals, and the copies of neighboring ranges.
 pub type Writer {
   output: List<u8>,
+
+  // What may still grow, in the order of the new data.
   open_copy: Range? = none,
+  open_literal: List<u8> = [],
 
   // The parts that have been written, and all that `take_output` has returned.
   closed: ProofOnly<List<Part>> = proof_only([]),
@@ -108,7 +125,9 @@ pub type Writer {
 }
   claim @taken + @output == format.start(@closed)
 
-pub spec fn Writer.draft(self) -> Draft { Draft { closed: @closed, open_copy: @open_copy } }
+pub spec fn Writer.draft(self) -> Draft {
+  Draft { closed: @closed, open_copy: @open_copy, open_literal: @open_literal }
+}
 
 pub spec fn Writer.is_drained(self) -> Bool { @output.is_empty() }
 
@@ -119,6 +138,7 @@ pub fn Writer.add_copy(edit self, start: Size, end: Size) {
 
   claim @draft() == (old self).draft().with_copy(Range { start, end })
 
+  @close_literal()
   if @open_copy is some(open) and open.end == start {
     @open_copy = Range { start: open.start, end }
   } else {
@@ -130,14 +150,22 @@ pub fn Writer.add_copy(edit self, start: Size, end: Size) {
 pub fn Writer.add_literal(edit self, bytes: [u8]) {
   claim @draft() == (old self).draft().with_literal(bytes)
 
-  if bytes.is_empty() { return }
-  @close_copy()
-  put(edit @output, :literal(bytes.size))
-  @output.extend(bytes)
-  @closed = proof_only(@closed + [Part.literal(bytes)])
+  @open_literal.extend(bytes)
 }
 
-// Removes and returns the bytes that are ready. A copy isn't ready while it may still grow.
+// Writes the literal so far, so that it needn't be kept. Later bytes start another.
+pub fn Writer.close_literal(edit self) {
+  claim @draft() == (old self).draft().with_literal_closed()
+
+  if @open_literal.is_empty() { return }
+  @close_copy()
+  put(edit @output, :literal(@open_literal.size))
+  @output.extend(@open_literal)
+  @closed = proof_only(@closed + [Part.literal(@open_literal)])
+  @open_literal.clear()
+}
+
+// Removes and returns the bytes that are ready. A part isn't ready while it may still grow.
 pub fn Writer.take_output(edit self) -> List<u8> {
   claim @taken == old @taken + result, @is_drained(), @draft() == (old self).draft()
 
@@ -149,13 +177,15 @@ pub fn Writer.take_output(edit self) -> List<u8> {
 pub fn Writer.finish(take self, digest: [u8]) -> List<u8> {
   claim @taken + result == format.of(@draft().parts(), digest)
 
+  @close_literal()
   @close_copy()
   put(edit @output, :digest(digest.size))
   @output + digest
 }
 
 fn Writer.close_copy(edit self) {
-  claim @draft() == Draft { closed: (old self).draft().parts() }
+  claim @draft()
+    == Draft { ..(old self).draft(), closed: (old self).draft().through_copy(), open_copy: none }
 
   range = @open_copy.take() else return
   @closed = proof_only(@closed + [Part.copy_old(range)])

@@ -100,7 +100,10 @@ pub fn Differ.push(edit self, chunk: [u8]) -> List<u8> {
     proof if @is_in_step() { plan.takes_piece(@signature, @batch_size, @pushed(), piece) }
     @batch.extend(piece)
     rest = rest[piece.size..]
-    if @batch.size == @batch_size { @describe_batch() }
+    if @batch.size == @batch_size {
+      @describe_batch()
+      @writer.close_literal()
+    }
   }
 
   @writer.take_output()

@@ -25,6 +25,11 @@ test "a delta has copies, literals and the digest" {
     == concat(["RDD1", [2, 1], "-", [1, 0, 6], [2, 1], "+", [1, 6, 2], [0, 10], "-abcdef+gh"])
 }
 
+test "a literal at the end isn't cut where the last window starts" {
+  expect delta_of("abc", ["abc12345".bytes], 3, 99)
+    == concat(["RDD1", [1, 0, 3], [2, 5], "12345", [0, 8], "abc12345"])
+}
+
 test "unchanged data is one copy, even if its blocks repeat" (start: [u8], size: SmallBlockSize) {
   bytes = concat([start, [0; 30], start])
   expect delta_of(bytes, [bytes], size, 5)

@@ -21,7 +21,7 @@ pub spec fn parts<n>(signature: Signature<n>, batch_size: Int, new_data: [u8]) -
   finished(signature, searched(signature, after(signature, batch_size, new_data))).parts()
 }
 
-// The batch is searched each time that it fills up.
+// The batch is searched each time that it fills up, and the literal so far is then sent.
 pub spec fn after<n>(signature: Signature<n>, batch_size: Int, new_data: [u8]) -> Progress {
   last = new_data.last() else return Progress {}
   before = after(signature, batch_size, new_data[..new_data.size - 1])
@@ -35,7 +35,9 @@ pub spec fn with_bytes<n>(
   bytes: [u8],
 ) -> Progress {
   filled = Progress { ..progress, batch: progress.batch + bytes }
-  if filled.batch.size == batch_size { searched(signature, filled) } else { filled }
+  if filled.batch.size != batch_size { return filled }
+  next = searched(signature, filled)
+  Progress { ..next, draft: next.draft.with_literal_closed() }
 }
 
 // Takes one match after another, until less than a block is left.
