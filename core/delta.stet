@@ -18,6 +18,12 @@ const copy_tag: u8 = 1
 const literal_tag: u8 = 2
 const zeros_tag: u8 = 3
 
+// A shorter stretch of zeros stays in its literal.
+const min_run_size = 32
+
+// No instruction can hold a larger number.
+const max_run_size = 1 << 56
+
 // A tag and two numbers.
 pub const max_instruction_size = 1 + 2 * leb128.max_size
 
@@ -72,10 +78,13 @@ pub spec data Draft {
   closed: List<Part> = [],
   open_copy: Range? = none,
   open_literal: List<u8> = [],
+  open_zeros: Size = 0,
 }
 
 // The delta's parts, if it ends here.
-pub spec fn Draft.parts(self) -> [Part] { @with_literal_closed().through_copy() }
+pub spec fn Draft.parts(self) -> [Part] {
+  @with_zeros_closed().with_literal_closed().through_copy()
+}
 
 // The parts that come before the open literal.
 spec fn Draft.through_copy(self) -> [Part] {
@@ -83,7 +92,7 @@ spec fn Draft.through_copy(self) -> [Part] {
 }
 
 pub spec fn Draft.with_copy(self, range: Range) -> Draft {
-  before = @with_literal_closed()
+  before = @with_zeros_closed().with_literal_closed()
   if before.open_copy is some(open) and open.end == range.start {
     Draft { closed: before.closed, open_copy: Range { start: open.start, end: range.end } }
   } else {
@@ -91,8 +100,25 @@ pub spec fn Draft.with_copy(self, range: Range) -> Draft {
   }
 }
 
-pub spec fn Draft.with_literal(self, bytes: [u8]) -> Draft {
-  Draft { ..self, open_literal: @open_literal + bytes }
+// This goes a byte at a time, so it can't depend on how the bytes are divided.
+pub spec fn Draft.with_unmatched(self, bytes: [u8]) -> Draft {
+  last = bytes.last() else return self
+  @with_unmatched(bytes[..bytes.size - 1]).with_byte(last)
+}
+
+spec fn Draft.with_byte(self, byte: u8) -> Draft {
+  if byte == 0 and @open_zeros < 1 << 56 { return Draft { ..self, open_zeros: @open_zeros + 1 } }
+  before = @with_zeros_closed()
+  if byte == 0 { return Draft { ..before, open_zeros: 1 } }
+  Draft { ..before, open_literal: before.open_literal + [byte] }
+}
+
+spec fn Draft.with_zeros_closed(self) -> Draft {
+  if @open_zeros < 32 {
+    Draft { ..self, open_literal: @open_literal + repeated_byte(0, @open_zeros), open_zeros: 0 }
+  } else {
+    Draft { closed: @with_literal_closed().through_copy() + [Part.zeros(@open_zeros)] }
+  }
 }
 
 pub spec fn Draft.with_literal_closed(self) -> Draft {
@@ -106,18 +132,20 @@ pub proof fn copy_adds(draft: Draft, range: Range, base: [u8], done: [u8]) {
   claim format.describe(draft.with_copy(range).parts(), base, done + base[range.start..range.end])
 }
 
-pub proof fn literal_adds(draft: Draft, bytes: [u8], base: [u8], done: [u8]) {
+pub proof fn unmatched_adds(draft: Draft, bytes: [u8], base: [u8], done: [u8]) {
   require format.describe(draft.parts(), base, done), bytes.size <= 1 << 56
-  claim format.describe(draft.with_literal(bytes).parts(), base, done + bytes)
+  claim format.describe(draft.with_unmatched(bytes).parts(), base, done + bytes)
 }
 
-// Writes a delta, and joins neighboring literals, and the copies of neighboring ranges.
+// Writes a delta. It joins neighboring literals and the copies of neighboring ranges, and sends
+// each long stretch of zeros as a run.
 pub type Writer {
   output: List<u8>,
 
   // What may still grow, in the order of the new data.
   open_copy: Range? = none,
   open_literal: List<u8> = [],
+  open_zeros: Size = 0,
 
   // The parts that have been written, and all that `take_output` has returned.
   closed: ProofOnly<List<Part>> = proof_only([]),
@@ -126,7 +154,12 @@ pub type Writer {
   claim @taken + @output == format.start(@closed)
 
 pub spec fn Writer.draft(self) -> Draft {
-  Draft { closed: @closed, open_copy: @open_copy, open_literal: @open_literal }
+  Draft {
+    closed: @closed,
+    open_copy: @open_copy,
+    open_literal: @open_literal,
+    open_zeros: @open_zeros,
+  }
 }
 
 pub spec fn Writer.is_drained(self) -> Bool { @output.is_empty() }
@@ -138,6 +171,7 @@ pub fn Writer.add_copy(edit self, start: Size, end: Size) {
 
   claim @draft() == (old self).draft().with_copy(Range { start, end })
 
+  @close_zeros()
   @close_literal()
   if @open_copy is some(open) and open.end == start {
     @open_copy = Range { start: open.start, end }
@@ -147,10 +181,36 @@ pub fn Writer.add_copy(edit self, start: Size, end: Size) {
   }
 }
 
-pub fn Writer.add_literal(edit self, bytes: [u8]) {
-  claim @draft() == (old self).draft().with_literal(bytes)
+// Adds new data that no copy covers. Zeros at its end are only counted, since more may follow.
+pub fn Writer.add_unmatched(edit self, bytes: [u8]) {
+  claim @draft() == (old self).draft().with_unmatched(bytes)
 
-  @open_literal.extend(bytes)
+  var done = 0
+  while done < bytes.size {
+    rest = bytes[done..]
+    if rest[0] == 0 {
+      if @open_zeros == max_run_size { @close_zeros() }
+      size = min(rest.find_where(byte => byte != 0) else rest.size, max_run_size - @open_zeros)
+      @open_zeros += size
+      done += size
+    } else {
+      @close_zeros()
+      size = literal_size(rest)
+      @open_literal.extend(rest[..size])
+      done += size
+    }
+  }
+}
+
+// How many bytes come before the first zeros that make a run or reach the end. Each window is
+// searched from its end, so where zeros are rare it only reads one byte in 32.
+fn literal_size(bytes: [u8]) -> Size {
+  var size = 0
+  while bytes[size..].first_items(min_run_size).find_last_where(byte => byte != 0) is some(last) {
+    size += last + 1
+  }
+
+  size
 }
 
 // Writes the literal so far, so that it needn't be kept. Later bytes start another.
@@ -177,10 +237,25 @@ pub fn Writer.take_output(edit self) -> List<u8> {
 pub fn Writer.finish(take self, digest: [u8]) -> List<u8> {
   claim @taken + result == format.of(@draft().parts(), digest)
 
+  @close_zeros()
   @close_literal()
   @close_copy()
   put(edit @output, :digest(digest.size))
   @output + digest
+}
+
+fn Writer.close_zeros(edit self) {
+  claim @draft() == (old self).draft().with_zeros_closed()
+
+  size = replace(edit @open_zeros, 0)
+  if size < min_run_size {
+    @open_literal.grow_by(size, 0)
+  } else {
+    @close_literal()
+    @close_copy()
+    put(edit @output, :zeros(size))
+    @closed = proof_only(@closed + [Part.zeros(size)])
+  }
 }
 
 fn Writer.close_copy(edit self) {

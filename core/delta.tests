@@ -25,13 +25,19 @@ test "a run's length is read and refused as a literal's size is" (end: [u8]) {
 test "a writer joins only the copies that touch, with nothing between them" {
   var writer = Writer.new()
   writer.add_copy(0, 100)
-  writer.add_literal("")
+  writer.add_unmatched("")
   writer.add_copy(100, 300)
   expect writer.take_output() == "RDD1".bytes
 
-  writer.add_literal("hi")
+  writer.add_unmatched("hi")
   writer.add_copy(300, 301)
   writer.add_copy(7, 9)
   expect writer.finish("sum")
     == concat([[1, 0, 0xac, 2], [2, 2], "hi", [1, 0xac, 2, 1], [1, 7, 2], [0, 3], "sum"])
+}
+
+test "a stretch of zeros that no run can hold is divided" {
+  var writer = Writer { ..Writer.new(), open_zeros: (1 << 56) - 1 }
+  writer.add_unmatched([0; 41])
+  expect writer.finish("") == concat(["RDD1", [3], [0x80; 8], [1], [3, 40], [0, 0]])
 }

@@ -113,7 +113,7 @@ pub spec fn encoding(instruction: Instruction) -> [u8] {
 }
 
 // One part of the new data.
-pub spec type Part = copy_old(Range) | literal(List<u8>)
+pub spec type Part = copy_old(Range) | literal(List<u8>) | zeros(Size)
 
 // The whole delta that has these parts and this digest.
 pub spec fn of(parts: [Part], digest: [u8]) -> [u8] {
@@ -127,6 +127,7 @@ pub spec fn bytes_of(part: Part) -> [u8] {
   match part {
     :copy_old(range) => encoding(:copy_old(range.start, range.end - range.start))
     :literal(bytes) => [2] + leb128.encoding(bytes.size) + bytes
+    :zeros(size) => encoding(:zeros(size))
   }
 }
 
@@ -136,6 +137,7 @@ pub spec fn describe(parts: [Part], base: [u8], new_data: [u8]) -> Bool {
     match part {
       :copy_old(range) => range.end <= base.size
       :literal(bytes) => bytes.size <= 1 << 56
+      :zeros(_) => true
     }
   }
 }
@@ -144,6 +146,7 @@ pub spec fn contents(part: Part, base: [u8]) -> [u8] {
   match part {
     :copy_old(range) => if range.end <= base.size { base[range.start..range.end] } else { [] }
     :literal(bytes) => bytes
+    :zeros(size) => repeated_byte(0, size)
   }
 }
 

@@ -121,10 +121,10 @@ pub fn Differ.finish(take self) -> List<u8> {
   @describe_batch()
   if search.ends_with_short_block(@signature, @batch) {
     short_size = @signature.old_size % @signature.block_size
-    @writer.add_literal(@batch[..@batch.size - short_size])
+    @writer.add_unmatched(@batch[..@batch.size - short_size])
     @writer.add_copy(@signature.old_size - short_size, @signature.old_size)
   } else {
-    @writer.add_literal(@batch)
+    @writer.add_unmatched(@batch)
   }
 
   @digest.add(@batch)
@@ -148,7 +148,7 @@ fn Differ.describe_batch(edit self) {
 
     spec before = plan.advanced((old self).progress(), done, @writer.draft(), @next_number)
     found = search.next_block(@signature, @batch[done..], @weight, @next_number)
-    @writer.add_literal(@batch[done..done + found.skipped])
+    @writer.add_unmatched(@batch[done..done + found.skipped])
     done += found.skipped
     if found.number is some(number) {
       @writer.add_copy(number * size, (number + 1) * size)

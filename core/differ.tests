@@ -43,7 +43,7 @@ fn varint(number: Int) -> List<u8> {
 }
 
 // Where one byte of the new data comes from.
-type Source = old_byte(Int) | sent(u8)
+type Source = old_byte(Int) | sent(u8) | in_run(size: Int)
 
 // The slow model. It compares each window with each old block, with no checksums or batches.
 fn model(base: [u8], new: [u8], size: Int) -> List<Source> {
@@ -63,7 +63,10 @@ fn model(base: [u8], new: [u8], size: Int) -> List<Source> {
     }
   }
 
-  sources
+  sources.chunks_by(source => source == :sent(0)).flat_map(stretch => {
+    is_run = stretch[0] == :sent(0) and stretch.size >= 32
+    stretch.map(source => if is_run { Source.in_run(stretch.size) } else { source })
+  })
 }
 
 // Reads a delta as README.md describes it, and returns its sources and its digest.
@@ -77,6 +80,8 @@ fn decoded(bytes: [u8]) -> (List<Source>, List<u8>) {
     if tag == 1 {
       size = Int(leb128.read(bytes, edit at) else panic("a size is cut off"))
       for i in first..first + size { sources.push(:old_byte(i)) }
+    } else if tag == 3 {
+      sources.grow_by(first, :in_run(first))
     } else {
       for byte in bytes[at..at + first] { sources.push(:sent(byte)) }
       at += first
@@ -108,6 +113,29 @@ test "a delta copies what the slow model copies" (
     == (model(base, new, block_size), new)
 }
 
+// Each piece is some of the old data or new letters, and then zeros.
+test "a delta has the slow model's runs, in any chunks" (
+  letters: Letters,
+  pieces: [(Part, u8)],
+  block_size: SmallBlockSize,
+  spare: u8,
+  sizes: [u8],
+) {
+  base = letters.map(letter => u8(letter))
+  new = pieces.first_items(8).flat_map(((part, choice)) => {
+    edited(base, [part]) + List.filled([0, 1, 16, 30, 31, 32, 33, 70][choice % 8], u8(0))
+  })
+
+  whole = delta_of(base, [new], block_size, spare)
+  expect decoded(whole) == (model(base, new, block_size), new)
+  expect delta_of(base, cut(new, sizes), block_size, spare) == whole
+}
+
+test "wherever a batch ends, 32 zeros are a run and 31 aren't" {
+  new = concat([[0; 32], "x", [0; 31], "yz", [0; 32], "x", [0; 31]])
+  expect decoded(delta_of([], [new], 4, each(0..130))) == (model([], new, 4), new)
+}
+
 // The model shares the search's way of choosing blocks, so this only counts what's sent. Most bytes
 // are 0, as on a disk, where a match at the wrong offset can hide a block that's far from a change.
 test "less than a block is sent again for each edge of a change" (
@@ -120,7 +148,8 @@ test "less than a block is sent again for each edge of a change" (
   added_size = edited([], parts).size
   edge_count = 2 * parts.count(part => part is :reuse(_, _))
   (sources, _) = decoded(delta_of(base, [edited(base, parts)], block_size, spare % 20))
-  expect sources.count(source => source is :sent(_)) <= added_size + edge_count * (block_size - 1)
+  expect sources.count(source => source is not :old_byte(_))
+    <= added_size + edge_count * (block_size - 1)
 }
 
 test "chunks don't change a delta" (

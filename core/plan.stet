@@ -1,5 +1,5 @@
-// Which copies and literals a Differ has to send, for claims. It takes the new data a byte at a
-// time, so there are no chunks for it to depend on.
+// Which copies, literals and runs a Differ has to send, for claims. It takes the new data a byte at
+// a time, so there are no chunks for it to depend on.
 part proofs/plan
 
 import ./delta { Draft, Range }
@@ -55,7 +55,7 @@ pub spec fn with_next_match<n>(signature: Signature<n>, progress: Progress) -> P
 
   size = signature.block_size
   found = search.first_match(signature, progress.batch, 0, progress.next_number)
-  draft = progress.draft.with_literal(progress.batch[..found.skipped])
+  draft = progress.draft.with_unmatched(progress.batch[..found.skipped])
   number = found.number else return advanced(progress, found.skipped, draft, progress.next_number)
   copied = Range { start: number * size, end: (number + 1) * size }
   advanced(progress, found.skipped + size, draft.with_copy(copied), number + 1)
@@ -68,18 +68,18 @@ pub spec fn advanced(progress: Progress, count: Int, draft: Draft, next_number: 
   Progress { draft, done, batch: progress.batch[count..], next_number }
 }
 
-// What's left at the end is a literal, unless it ends with the old data's short last block.
+// What's left at the end is unmatched, unless it ends with the old data's short last block.
 pub spec fn finished<n>(signature: Signature<n>, progress: Progress) -> Draft {
   if not search.ends_with_short(signature, progress.batch) {
-    return progress.draft.with_literal(progress.batch)
+    return progress.draft.with_unmatched(progress.batch)
   }
 
   size = signature.old_size % signature.block_size
   copied = Range { start: signature.old_size - size, end: signature.old_size }
-  progress.draft.with_literal(progress.batch[..progress.batch.size - size]).with_copy(copied)
+  progress.draft.with_unmatched(progress.batch[..progress.batch.size - size]).with_copy(copied)
 }
 
-// Barring collisions, the planned copies and literals add up to exactly the new data.
+// Barring collisions, the planned parts add up to exactly the new data.
 pub proof fn is_exact<n>(signature: Signature<n>, batch_size: Size, base: [u8], new_data: [u8]) {
   require signature.is_of(base),
     signature.has_no_collision(base, new_data),

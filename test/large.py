@@ -41,18 +41,21 @@ def image_with_offsets_over_32_bits():
     assert round_trip() < len(added) + 2 * BLOCK
 
 
-def signature_that_matches_every_checksum_and_no_hash():
-    """Hashing a block of 1 MiB at each byte would take hours."""
+def signature_that_matches_every_checksum_and_no_hash(byte):
+    """Hashing a block of 1 MiB at each byte would take hours. Returns the delta's size."""
     write_sparse("old", [(0, bytes(BLOCK))])
-    write_sparse("new", [(0, bytes(64 * MIB))])
+    write_sparse("new", [(0, bytes([byte]) * (64 * MIB))])
     demo("sign", "old", "signature")
     with open("signature", "rb") as file:
         hash_fields = file.read()[8:44]
-    forged_block = b"\1" + bytes(8 + 32)
+    checksum = 0
+    for _ in range(MIB):
+        checksum = (checksum + byte) * 0x9E3779B97F4A7C15 % 2**64
+    forged_block = b"\1" + struct.pack("<Q", checksum) + bytes(32)
     with open("signature", "wb") as file:
         file.write(b"RDS1" + struct.pack("<I", MIB) + hash_fields)
         file.write(forged_block * 100_000 + b"\0" + struct.pack("<Q", 100_000 * MIB))
-    assert 64 * MIB < round_trip() < 65 * MIB
+    return round_trip()
 
 
 REBUILD = ["./demo", "rebuild", "old", "delta", "target", str(256 * MIB)]
@@ -118,5 +121,6 @@ with tempfile.TemporaryDirectory() as folder:
     subprocess.run(["stet", "build", "demo/main.stet", "-o", f"{folder}/demo"], check=True)
     os.chdir(folder)
     image_with_offsets_over_32_bits()
-    signature_that_matches_every_checksum_and_no_hash()
+    assert signature_that_matches_every_checksum_and_no_hash(0) == 43
+    assert 64 * MIB < signature_that_matches_every_checksum_and_no_hash(1) < 65 * MIB
     rebuild_that_is_killed()

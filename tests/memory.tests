@@ -79,6 +79,19 @@ test "a Differ keeps neither the data nor its delta" {
   expect delta_size > least_size
 }
 
+test "a Differ doesn't keep a stretch of zeros" {
+  set_time_limit(120s)
+  _ = within_limit(() => {
+    var reader = SignatureReader.new(first_byte)
+    reader.push(rolldelta.sign([], first_byte))
+    var differ = Differ.new(reader.finish(), ByteCount {}), delta = List<u8>()
+    for _ in 0..chunk_count { delta += differ.push([0; chunk_size]) }
+    expect delta + differ.finish()
+      == concat(["RDD1", [3, 0x80, 0x80, 0x80, 4], [0, 8], u64(total_size).le_bytes()])
+    0
+  })
+}
+
 test "a Patcher keeps neither a long copy nor a long literal" {
   set_time_limit(120s)
   size_as_varint: [u8] = [0x80, 0x80, 0x80, 4]

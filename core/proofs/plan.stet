@@ -62,8 +62,8 @@ proof fn next_match_is_exact<n>(
   claim with_next_match(signature, progress).covers(base, new_data, size)
 
   found = search.first_match(signature, progress.batch, 0, progress.next_number)
-  literal = progress.batch[..found.skipped]
-  delta.literal_adds(progress.draft, literal, base, progress.done)
+  skipped = progress.batch[..found.skipped]
+  delta.unmatched_adds(progress.draft, skipped, base, progress.done)
   if found.number is some(number) {
     window = progress.batch[found.skipped..found.skipped + signature.block_size]
     copied = Range {
@@ -73,8 +73,8 @@ proof fn next_match_is_exact<n>(
 
     prove copied.end <= base.size
     match_is_exact(signature, base, new_data, number, progress.done.size + found.skipped, window)
-    delta.copy_adds(progress.draft.with_literal(literal), copied, base, progress.done + literal)
-    prove with_next_match(signature, progress).done == progress.done + literal + window
+    delta.copy_adds(progress.draft.with_unmatched(skipped), copied, base, progress.done + skipped)
+    prove with_next_match(signature, progress).done == progress.done + skipped + window
   }
 }
 
@@ -125,16 +125,16 @@ proof fn finished_is_exact<n>(
 
   if search.ends_with_short(signature, progress.batch) {
     size = signature.old_size % signature.block_size
-    literal = progress.batch[..progress.batch.size - size]
+    skipped = progress.batch[..progress.batch.size - size]
     window = progress.batch[progress.batch.size - size..]
     copied = Range { start: signature.old_size - size, end: signature.old_size }
     prove signature_format.block_at(signature.block_size, base, signature.blocks.size)
       == base[copied.start..]
     match_is_exact(signature, base, new_data, signature.blocks.size, new_data.size - size, window)
-    delta.literal_adds(progress.draft, literal, base, progress.done)
-    delta.copy_adds(progress.draft.with_literal(literal), copied, base, progress.done + literal)
-    prove progress.done + literal + window == new_data
+    delta.unmatched_adds(progress.draft, skipped, base, progress.done)
+    delta.copy_adds(progress.draft.with_unmatched(skipped), copied, base, progress.done + skipped)
+    prove progress.done + skipped + window == new_data
   } else {
-    delta.literal_adds(progress.draft, progress.batch, base, progress.done)
+    delta.unmatched_adds(progress.draft, progress.batch, base, progress.done)
   }
 }
