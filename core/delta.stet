@@ -1,4 +1,6 @@
 // The delta format: the magic bytes, and then instructions. README.md lays it out.
+part proofs/delta
+
 import leb128
 import ./delta_format as format { Part }
 
@@ -123,7 +125,7 @@ spec fn Draft.with_zeros_closed(self) -> Draft {
 
 pub spec fn Draft.with_literal_closed(self) -> Draft {
   if @open_literal.is_empty() { return self }
-  Draft { closed: @through_copy() + [Part.literal(@open_literal)] }
+  Draft { closed: @through_copy() + [Part.literal(@open_literal)], open_zeros: @open_zeros }
 }
 
 // A copy adds just its range of the old data, even if it's joined to the one before.
@@ -133,8 +135,15 @@ pub proof fn copy_adds(draft: Draft, range: Range, base: [u8], done: [u8]) {
 }
 
 pub proof fn unmatched_adds(draft: Draft, bytes: [u8], base: [u8], done: [u8]) {
-  require format.describe(draft.parts(), base, done), bytes.size <= 1 << 56
+  require format.describe(draft.parts(), base, done), done.size + bytes.size <= 1 << 56
+  decreases bytes.size
   claim format.describe(draft.with_unmatched(bytes).parts(), base, done + bytes)
+
+  if bytes.last() is some(last) {
+    start = bytes[..bytes.size - 1]
+    unmatched_adds(draft, start, base, done)
+    byte_adds(draft.with_unmatched(start), last, base, done + start)
+  }
 }
 
 // Writes a delta. It joins neighboring literals and the copies of neighboring ranges, and sends
@@ -187,26 +196,43 @@ pub fn Writer.add_unmatched(edit self, bytes: [u8]) {
 
   var done = 0
   while done < bytes.size {
+    decreases bytes.size - done
+    invariant @draft() == (old self).draft().with_unmatched(bytes[..done])
+
+    spec before = @draft()
+    spec start = done
     rest = bytes[done..]
     if rest[0] == 0 {
       if @open_zeros == max_run_size { @close_zeros() }
       size = min(rest.find_where(byte => byte != 0) else rest.size, max_run_size - @open_zeros)
+      proof takes_zeros(before, rest[..size])
       @open_zeros += size
       done += size
     } else {
       @close_zeros()
       size = literal_size(rest)
+      proof takes_literal(before, rest[..size])
       @open_literal.extend(rest[..size])
       done += size
     }
+
+    prove @draft() == before.with_unmatched(bytes[start..done])
+    proof takes_in_turn((old self).draft(), bytes, start, done)
   }
 }
 
 // How many bytes come before the first zeros that make a run or reach the end. Each window is
 // searched from its end, so where zeros are rare it only reads one byte in 32.
 fn literal_size(bytes: [u8]) -> Size {
+  claim result <= bytes.size and is_literal(bytes[..result])
+  claim if bytes.first() is some(byte) and byte != 0 { result > 0 }
+
   var size = 0
   while bytes[size..].first_items(min_run_size).find_last_where(byte => byte != 0) is some(last) {
+    decreases bytes.size - size
+    invariant size <= bytes.size and is_literal(bytes[..size])
+
+    proof literal_grows(bytes, size, size + last + 1)
     size += last + 1
   }
 

@@ -54,7 +54,7 @@ pub proof fn reads_back(instruction: Instruction, later: [u8]) {
     leb128.reads_back(numbers[leb128.encoding(offset).size..], u64(size))
   }
 
-  if instruction is :literal(size) { leb128.reads_back(numbers, u64(size)) }
+  if instruction is :literal(size) | :zeros(size) { leb128.reads_back(numbers, u64(size)) }
   if instruction is :digest(size) { leb128.reads_back(numbers, u64(size)) }
 }
 

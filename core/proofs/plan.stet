@@ -111,6 +111,8 @@ proof fn after_is_exact<n>(
     before = after(signature, batch_size, new_data[..size - 1])
     filled = Progress { ..before, batch: before.batch + [new_data[size - 1]] }
     searched_is_exact(signature, base, new_data, size, filled)
+    next = searched(signature, filled)
+    delta.closing_adds_nothing(next.draft, base, next.done)
   }
 }
 
