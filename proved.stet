@@ -169,6 +169,15 @@ pub fn diff_in_chunks<n, D: Digest>(
     result == differ.delta_of(signature, joined(chunks), value)
   }
 
+  // That delta never spells out 32 zeros in a row, and each of its runs is a whole stretch.
+  spec parts = differ.parts_of(old signature, joined(chunks))
+  claim if digest.value_after(joined(chunks)) is some(value) {
+    result == delta_format.of(parts, value)
+      and not delta_format.spells_out_a_run(parts)
+      and delta_format.has_whole_runs(parts)
+  }
+
+  proof differ.delta_has_runs(signature, joined(chunks))
   var diffing = Differ.new(signature, digest), output = List<u8>()
   for done, chunk in chunks {
     invariant diffing.is_in_step()

@@ -1,5 +1,5 @@
 // The delta format: the magic bytes, and then instructions. README.md lays it out.
-part proofs/delta
+part proofs/delta, proofs/runs
 
 import leb128
 import ./delta_format as format { Part }

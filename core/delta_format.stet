@@ -150,6 +150,40 @@ pub spec fn contents(part: Part, base: [u8]) -> [u8] {
   }
 }
 
+// Whether 32 zeros in a row are spelled out, in one literal or across neighboring ones.
+pub spec fn spells_out_a_run(parts: [Part]) -> Bool {
+  any at in 0..spelled(parts).size { appears_at(spelled(parts), repeated_byte(0, 32), at) }
+}
+
+// The bytes of the literals, with a 1 for each copy or run that keeps them apart.
+pub spec fn spelled(parts: [Part]) -> [u8] {
+  parts.flat_map(part => if part is :literal(bytes) { bytes } else { [1] })
+}
+
+// Whether each run has at least 32 zeros, and takes in its whole stretch.
+pub spec fn has_whole_runs(parts: [Part]) -> Bool {
+  (every part in parts { is_long_enough(part) })
+    and every at in 1..parts.size { not divides_a_run(parts[at - 1], parts[at]) }
+}
+
+pub spec fn is_long_enough(part: Part) -> Bool {
+  match part {
+    :copy_old(_) => true
+    :literal(bytes) => bytes.size > 0
+    :zeros(size) => size >= 32
+  }
+}
+
+// Whether one of these neighbors is a run that could have taken a zero from the other.
+pub spec fn divides_a_run(first: Part, second: Part) -> Bool {
+  match (first, second) {
+    (:literal(bytes), :zeros(_)) => bytes.last() == 0
+    (:zeros(size), :literal(bytes)) => size < 1 << 56 and bytes.first() == 0
+    (:zeros(size), :zeros(_)) => size < 1 << 56
+    else => false
+  }
+}
+
 // A delta is decoded as the data that its parts describe, and then its digest.
 pub proof fn decodes(parts: [Part], digest: [u8], base: [u8], new_data: [u8]) {
   require describe(parts, base, new_data), digest.size <= 1 << 56

@@ -52,7 +52,11 @@ spec fn Differ.progress(self) -> Progress {
 
 // The delta that a Differ from `new` makes, if `digest` is the digest of `new_data`.
 pub spec fn delta_of<n>(signature: Signature<n>, new_data: [u8], digest: [u8]) -> [u8] {
-  format.of(plan.parts(signature, 2 * signature.block_size + (1 << 16), new_data), digest)
+  format.of(parts_of(signature, new_data), digest)
+}
+
+pub spec fn parts_of<n>(signature: Signature<n>, new_data: [u8]) -> [format.Part] {
+  plan.parts(signature, 2 * signature.block_size + (1 << 16), new_data)
 }
 
 // `digest` shouldn't have had any bytes yet.
@@ -185,4 +189,12 @@ pub proof fn delta_rebuilds<n>(signature: Signature<n>, base: [u8], new_data: [u
     plan.is_exact(signature, batch_size, base, new_data)
     format.decodes(plan.parts(signature, batch_size, new_data), digest, base, new_data)
   }
+}
+
+// A Differ's delta never spells out 32 zeros in a row, and each run takes in a whole stretch.
+pub proof fn delta_has_runs<n>(signature: Signature<n>, new_data: [u8]) {
+  claim not format.spells_out_a_run(parts_of(signature, new_data))
+  claim format.has_whole_runs(parts_of(signature, new_data))
+
+  plan.sends_runs(signature, 2 * signature.block_size + (1 << 16), new_data)
 }

@@ -3,7 +3,7 @@
 part proofs/plan
 
 import ./delta { Draft, Range }
-import ./delta_format { Part, describe }
+import ./delta_format { Part, describe, has_whole_runs, spells_out_a_run }
 import ./search
 import ./signature { Signature }
 import ./signature_format
@@ -90,4 +90,16 @@ pub proof fn is_exact<n>(signature: Signature<n>, batch_size: Size, base: [u8], 
   progress = after(signature, batch_size, new_data)
   searched_is_exact(signature, base, new_data, new_data.size, progress)
   finished_is_exact(signature, base, new_data, searched(signature, progress))
+}
+
+// Whatever the signature is, each long stretch of zeros that no copy covers is one run.
+pub proof fn sends_runs<n>(signature: Signature<n>, batch_size: Int, new_data: [u8]) {
+  claim not spells_out_a_run(parts(signature, batch_size, new_data))
+  claim has_whole_runs(parts(signature, batch_size, new_data))
+
+  after_is_compact(signature, batch_size, new_data)
+  progress = after(signature, batch_size, new_data)
+  searched_is_compact(signature, progress)
+  finished_is_compact(signature, searched(signature, progress))
+  delta.ends_compact(finished(signature, searched(signature, progress)))
 }

@@ -140,3 +140,49 @@ proof fn finished_is_exact<n>(
     delta.unmatched_adds(progress.draft, progress.batch, base, progress.done)
   }
 }
+
+proof fn searched_is_compact<n>(signature: Signature<n>, progress: Progress) {
+  require progress.draft.is_compact()
+  decreases progress.batch.size
+  claim searched(signature, progress).draft.is_compact()
+
+  size = signature.block_size
+  if progress.batch.size >= size {
+    found = search.first_match(signature, progress.batch, 0, progress.next_number)
+    skipped = progress.batch[..found.skipped]
+    delta.unmatched_keeps_compact(progress.draft, skipped)
+    if found.number is some(number) {
+      copied = Range { start: number * size, end: (number + 1) * size }
+      delta.copy_keeps_compact(progress.draft.with_unmatched(skipped), copied)
+    }
+
+    searched_is_compact(signature, with_next_match(signature, progress))
+  }
+}
+
+proof fn after_is_compact<n>(signature: Signature<n>, batch_size: Int, new_data: [u8]) {
+  decreases new_data.size
+  claim after(signature, batch_size, new_data).draft.is_compact()
+
+  if new_data.last() is some(last) {
+    start = new_data[..new_data.size - 1]
+    after_is_compact(signature, batch_size, start)
+    before = after(signature, batch_size, start)
+    searched_is_compact(signature, Progress { ..before, batch: before.batch + [last] })
+  }
+}
+
+proof fn finished_is_compact<n>(signature: Signature<n>, progress: Progress) {
+  require progress.draft.is_compact()
+  claim finished(signature, progress).is_compact()
+
+  if search.ends_with_short(signature, progress.batch) {
+    size = signature.old_size % signature.block_size
+    skipped = progress.batch[..progress.batch.size - size]
+    copied = Range { start: signature.old_size - size, end: signature.old_size }
+    delta.unmatched_keeps_compact(progress.draft, skipped)
+    delta.copy_keeps_compact(progress.draft.with_unmatched(skipped), copied)
+  } else {
+    delta.unmatched_keeps_compact(progress.draft, progress.batch)
+  }
+}
