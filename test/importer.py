@@ -9,7 +9,7 @@ import subprocess
 import tempfile
 
 PROGRAM = """\
-import local/rolldelta { Checkpoint, Digest, Patcher }
+import local/rolldelta { Checkpoint, Differ, Digest, Patcher, SignatureReader }
 import sha256 { Sha256 }
 
 // Nothing says that this hash or this digest never panics, or that the loop ends.
@@ -74,7 +74,19 @@ fn carry_on(saved: [u8], chunk: [u8], count: Int) {
   patcher.finish()
 }
 
+// No length of stream can make the count of its zeros overflow.
+fn diff_stream(signature: [u8], chunk: [u8], count: Int) {
+  claim never panics
+
+  var reader = SignatureReader.new(sha256.sha256)
+  reader.push(signature)
+  var differ = Differ.new(reader.finish(), Sha256.new())
+  for _ in 0..count { _ = differ.push(chunk) }
+  _ = differ.finish()
+}
+
 fn main() {
+  diff_stream("", "", 0) catch _ {}
   carry_on("", "", 0) catch _ {}
 
   old_map = "Mill Lane, open. ".repeat(1000)

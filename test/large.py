@@ -41,6 +41,16 @@ def image_with_offsets_over_32_bits():
     assert round_trip() < len(added) + 2 * BLOCK
 
 
+def image_that_grew_by_empty_space():
+    """The delta is one copy and one run."""
+    image = random.Random(3).randbytes(64 * MIB)
+    write_sparse("old", [(0, image)])
+    write_sparse("new", [(0, image)])
+    os.truncate("new", (64 + 512) * MIB)
+    demo("sign", "old", "signature")
+    assert round_trip() == 50
+
+
 def signature_that_matches_every_checksum_and_no_hash(byte):
     """Hashing a block of 1 MiB at each byte would take hours. Returns the delta's size."""
     write_sparse("old", [(0, bytes(BLOCK))])
@@ -83,7 +93,7 @@ def kill_rebuild_after_second_checkpoint():
     assert False, "the target was there each time"
 
 
-def finish_rebuild():
+def finish_rebuild(expected="old"):
     """Returns how many whole MiB it wrote."""
     names = set(os.listdir()) - {"target.rolldelta-work"}
     with subprocess.Popen(REBUILD) as process:
@@ -93,7 +103,7 @@ def finish_rebuild():
     assert process.returncode == 0
     assert set(os.listdir()) == names | {"target"}
     filecmp.clear_cache()
-    assert filecmp.cmp("old", "target", shallow=False)
+    assert filecmp.cmp(expected, "target", shallow=False)
     os.remove("target")
     return written // MIB
 
@@ -117,10 +127,24 @@ def rebuild_that_is_killed():
     assert finish_rebuild() == 256
 
 
+def rebuild_that_is_killed_inside_a_run():
+    write_sparse("old", [])
+    write_sparse("new", [(256 * MIB - 1, b"\0")])
+    demo("sign", "old", "signature")
+    demo("diff", "signature", "new", "delta")
+    assert os.path.getsize("delta") == 44
+
+    kill_rebuild_after_second_checkpoint()
+    left = 256 - kept_size() // MIB
+    assert finish_rebuild(expected="new") == left <= 128
+
+
 with tempfile.TemporaryDirectory() as folder:
     subprocess.run(["stet", "build", "demo/main.stet", "-o", f"{folder}/demo"], check=True)
     os.chdir(folder)
     image_with_offsets_over_32_bits()
+    image_that_grew_by_empty_space()
     assert signature_that_matches_every_checksum_and_no_hash(0) == 43
     assert 64 * MIB < signature_that_matches_every_checksum_and_no_hash(1) < 65 * MIB
     rebuild_that_is_killed()
+    rebuild_that_is_killed_inside_a_run()
