@@ -39,6 +39,7 @@ pub spec fn Differ.returned(self) -> [u8] { @writer.taken }
 pub spec fn Differ.is_in_step(self) -> Bool {
   @digest_is_of_described()
     and @batch.size < @batch_size
+    and @writer.draft().open_literal.is_empty()
     and @progress() == plan.after(@signature, @batch_size, @pushed())
 }
 
@@ -94,6 +95,7 @@ pub fn Differ.push(edit self, chunk: [u8]) -> List<u8> {
 
   // It holds none of the delta between calls.
   claim @writer.is_drained()
+  claim if (old self).is_in_step() { @writer.draft().open_literal.is_empty() }
 
   var rest = chunk
   while not rest.is_empty() {
