@@ -2,7 +2,7 @@
 A Stet package that brings old bytes up to date by sending mostly what changed, as rsync does.
 
 1. The side with the old data **signs** it: a checksum and a strong hash for each block.
-2. The side with the new data **diffs** it against that signature, into copies and literals.
+2. The side with the new data **diffs** it against that signature, into copies, literals and runs of zeros.
 3. The first side **patches** its old data with that delta, and verifies the result's digest.
 
 It does no input or output itself. Add it with `stet add PATH/TO/THIS/FOLDER local/rolldelta`.
@@ -22,9 +22,14 @@ fn main() {
 }
 ```
 
-**Pass `max_size` if the delta comes from someone else,** to `patch` or to `Patcher.new`. A few hundred bytes can describe gigabytes, and by default there's no limit.
+**Pass `max_size` if the delta comes from someone else,** to `patch` or to `Patcher.new`. A dozen bytes can describe terabytes of zeros, even by accident in a damaged delta, and by default there's no limit.
 
 **If the signature comes from someone else,** limit how many of its bytes you take in, since it's all kept in memory. Its sender also chooses the block size, and tiny blocks can make a diff far slower and the delta several times the data's size. To refuse those, use a SignatureReader, and look at the `block_size` of the Signature that it returns.
+
+## Empty space
+Among the bytes that no copy covers, each stretch of 32 or more zeros is sent as its length. An image that grew by 512 MiB of empty space has a delta of 50 bytes. A rebuild fetches nothing for such a run, and gives you its zeros as ordinary new data.
+
+**Update the rebuilding side first.** A version from before runs refuses a delta that has one as damaged, and likewise a checkpoint from inside one. Signatures are the same as before, and earlier deltas and checkpoints still work.
 
 ## Streaming
 For data that doesn't fit in memory, `push` chunks of any size, and then call `finish`.
@@ -115,7 +120,7 @@ QuickDigest is Digest {
 ```
 
 ## Sizes and speed
-A block is 1 byte to 16 MiB. Each takes 9 + n bytes in a signature, and about 24 + n in a Differ's memory, which also buffers two blocks and 64 KiB. A Signer keeps less than a block, and a Patcher one fetch.
+A block is 1 byte to 16 MiB. Each takes 9 + n bytes in a signature, and about 24 + n in a Differ's memory, which also buffers two blocks and 64 KiB, and has room for a literal of that size. A Signer keeps less than a block, and a Patcher one fetch.
 
 On one core of a Xeon, with SHA-256 and 2 GiB files, the demo signs and patches at about 900 MB/s in 13 MB of memory. It diffs in about 30 MB, at 550 MB/s where the data is unchanged and 185 MB/s where nothing matches.
 
@@ -123,6 +128,7 @@ On one core of a Xeon, with SHA-256 and 2 GiB files, the demo signs and patches 
 [proved.stet](proved.stet) has the laws about whole streams, and [proved_checkpoints.stet](proved_checkpoints.stet) those about carrying on.
 
 - **Signing, diffing and patching succeed and give exactly the new data,** unless some new bytes have an old block's strong hash and aren't that block. That holds in memory, and however each of the four streams is cut.
+- **A delta never spells out 32 zeros in a row,** in one literal or across neighboring ones, whatever the signature is. Each run that a Differ sends has at least 32, and takes in all the zeros beside it that no copy covers, up to the format's limit of 2^56.
 - **Chunks change nothing.** The signature and the delta are the same bytes, and a reader or a Patcher gives the same result or the same error, whatever `max_fetch` is. For a Patcher, that's if each fetch returns its range of one unchanging base and no write fails.
 - **A rebuild only succeeds if the delta ends with the digest of exactly what was written,** whatever the delta and the base are. It can't succeed after any `push` or any `write` has failed.
 - **However often a rebuild is cut off, carrying on from any of its checkpoints gives the result or the error of an uninterrupted one,** given the same old data, delta and limit. None of those checkpoints is refused, and each run may have its own interval, chunks and fetch size.
@@ -134,7 +140,7 @@ On one core of a Xeon, with SHA-256 and 2 GiB files, the demo signs and patches 
 - The search finds the first full block that's there, and only passes one over within an eighth of a block after a window that has a block's checksum but not its hash. That covers the fast checksum, rolling it, the index and its filter. A Differ sends each match as a copy.
 - No signature, delta, checkpoint or data makes an index or a sum in this package go out of range. The one explicit panic is for signing over 2^56 bytes.
 - A Patcher only fetches within `old_size`, and at most `max_fetch` bytes at a time.
-- After a `push`, a Signer holds less than a block of data and a Differ at most its buffer's size, and neither holds any output.
+- After a `push`, a Signer holds less than a block of data and a Differ at most its buffer's size and a count of zeros, and neither holds any output.
 - `sign`, `diff` and `patch` always end, and so does each `push`, `push_with_checkpoints`, `resume` and `finish`.
 
 ### Where the proofs stop
@@ -144,12 +150,12 @@ On one core of a Xeon, with SHA-256 and 2 GiB files, the demo signs and patches 
 - They say nothing of how well a hash or a digest resists collisions, or of how small a delta is. Data on which the rolling checksum keeps colliding, such as a large table of bit parities, can be sent again in full.
 
 ## What's only tested
-- Total memory. tests/memory.tests passes 8 MiB or more through a Signer, a Differ and a Patcher, each under a limit of 1 MiB, and checks that `patch` stops at `max_size` under the same limit. A Patcher that reads back 192 MiB has to fit in it too, and so does a signature of 16,000 blocks. Larger signatures were measured by hand.
+- Total memory, including the literal that a Differ is putting together. tests/memory.tests passes 8 MiB or more through a Signer, a Differ and a Patcher, each under a limit of 1 MiB, and checks that `patch` stops at `max_size` under the same limit. A Patcher that reads back 192 MiB has to fit in it too, and so does a signature of 16,000 blocks. Larger signatures were measured by hand.
 - Unchanged data is one copy, and less than a block is sent again for each edge of a change.
 - With a real digest, a wrong base or a damaged delta is refused unless it gives the new data, as a base does whose wrong part is never copied.
 - Each checkpoint is handed out exactly at its multiple, and is the same bytes whatever the chunks and fetches are. Kept bytes are read back only once, and each refusal has the error in the table above.
 - The demo's `rebuild` finishes after a simulated power cut at each of its writes, a kill or a failing disk, and two runs at once take turns.
-- test/large.py runs the demo on an image of over 4 GiB, and on a signature that's meant to stall it. It also kills a `rebuild` of 256 MiB, and counts what the next run writes.
+- test/large.py runs the demo on an image of over 4 GiB, on one that grew by 512 MiB of zeros, and on a signature that's meant to stall it. It also kills a `rebuild` of 256 MiB, inside a copy and inside a run, and counts what the next run writes.
 - test/importer.py proves and runs a program that imports the package with its own hash and digest.
 
 ## Formats
@@ -168,13 +174,16 @@ The checksum starts at 0, and each byte makes it `(checksum + byte) * 0x9e3779b9
 | Header | `RDD1` |
 | A copy | 1, varint offset, varint size |
 | A literal | 2, varint size, the bytes |
+| A run of zeros | 3, varint size |
 | End | 0, varint size, the digest of the new data |
+
+A number over 2^56 is refused as damage. A delta from elsewhere may have neighboring runs, and runs of fewer than 32 zeros, or of none.
 
 | Checkpoint | Bytes |
 |-|-|
 | Header | `RDC1` |
 | Progress | u64 bytes of the result to keep, u64 delta position, u64 size of the old data |
-| What's left of the current instruction | for a copy, u64 1, u64 offset, u64 size; otherwise u64 2, u64 0, u64 size of the rest of the literal |
+| What's left of the current instruction | for a copy, u64 1, u64 offset, u64 size; for a run, u64 3, u64 0, u64 size; otherwise u64 2, u64 0, u64 size of the rest of the literal |
 | Digest | u64 size, the digest of the kept bytes |
 | End | u32 CRC-32 (as in gzip) of all that's before it |
 
