@@ -197,6 +197,8 @@ pub fn Writer.add_unmatched(edit self, bytes: [u8]) {
   var done = 0
   while done < bytes.size {
     decreases bytes.size - done
+
+    // Taking a whole stretch at once does the same as taking each of its bytes.
     invariant @draft() == (old self).draft().with_unmatched(bytes[..done])
 
     spec before = @draft()
@@ -216,7 +218,6 @@ pub fn Writer.add_unmatched(edit self, bytes: [u8]) {
       done += size
     }
 
-    prove @draft() == before.with_unmatched(bytes[start..done])
     proof takes_in_turn((old self).draft(), bytes, start, done)
   }
 }
@@ -232,7 +233,6 @@ fn literal_size(bytes: [u8]) -> Size {
     decreases bytes.size - size
     invariant size <= bytes.size and is_literal(bytes[..size])
 
-    proof literal_grows(bytes, size, size + last + 1)
     size += last + 1
   }
 

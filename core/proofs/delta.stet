@@ -16,15 +16,6 @@ spec fn has_no_run(bytes: [u8]) -> Bool {
 // Whether none of `bytes` can be in a run, whatever follows them.
 spec fn is_literal(bytes: [u8]) -> Bool { has_no_run(bytes) and bytes.last() != 0 }
 
-proof fn literal_grows(bytes: [u8], start: Int, end: Int) {
-  require 0 <= start <= end <= bytes.size, is_literal(bytes[..start])
-  require end < start + 32 or (end == start + 32 and bytes[end - 1] != 0)
-  decreases end
-  claim has_no_run(bytes[..end])
-
-  if end > start { literal_grows(bytes, start, end - 1) }
-}
-
 proof fn takes_in_turn(draft: Draft, bytes: [u8], start: Int, end: Int) {
   require 0 <= start <= end <= bytes.size
   decreases end
@@ -62,10 +53,7 @@ proof fn takes_literal(draft: Draft, bytes: [u8]) {
   }
 
   start = bytes[..bytes.size - 1]
-  if bytes.size > 1 {
-    takes_literal(draft, start)
-    prove start[..start.size - last_zeros(start)] + repeated_byte(0, last_zeros(start)) == start
-  }
+  if bytes.size > 1 { takes_literal(draft, start) }
 }
 
 // What `describe` says of a draft's parts, in terms of its fields.
@@ -86,7 +74,6 @@ pub proof fn closing_adds_nothing(draft: Draft, base: [u8], done: [u8]) {
   claim format.describe(draft.with_literal_closed().parts(), base, done)
 
   describes_parts(draft, base, done)
-  describes_parts(draft.with_literal_closed(), base, done)
 }
 
 proof fn byte_adds(draft: Draft, byte: u8, base: [u8], done: [u8]) {
@@ -94,7 +81,5 @@ proof fn byte_adds(draft: Draft, byte: u8, base: [u8], done: [u8]) {
   claim format.describe(draft.with_byte(byte).parts(), base, done + [byte])
 
   describes_parts(draft, base, done)
-  prove draft.with_zeros_closed().describes(base, done)
-  prove draft.with_byte(byte).describes(base, done + [byte])
   describes_parts(draft.with_byte(byte), base, done + [byte])
 }

@@ -44,11 +44,8 @@ proof fn parts_keep_rules(draft: Draft) {
   spelled = format.spelled(draft.through_literal())
   if draft.open_zeros < 32 {
     spells_literal(draft)
-    spells_literal(draft.with_zeros_closed())
     prove format.spelled(draft.parts()) == spelled + repeated_byte(0, draft.open_zeros)
     few_zeros_make_no_run(spelled, draft.open_zeros)
-  } else {
-    prove format.spelled(draft.parts()) == spelled + [1]
   }
 }
 
@@ -59,7 +56,6 @@ proof fn byte_keeps_compact(draft: Draft, byte: u8) {
   parts_keep_rules(draft)
   if byte != 0 {
     spells_literal(draft.with_zeros_closed())
-    spells_literal(draft.with_byte(byte))
     parts = draft.with_byte(byte).through_literal()
     prove format.spelled(parts) == format.spelled(draft.parts()) + [byte]
     prove format.has_whole_runs(parts)
