@@ -10,7 +10,8 @@ fn fetch_digits(offset: Size, size: Size) -> List<u8>? { copy digits[offset..off
 fn discard(_bytes: [u8]) {}
 
 fn rebuilt(base: [u8], chunks: [[u8]]) -> List<u8> {
-  var patcher = Patcher.new(base.size, Verbatim {}, max_fetch: 2), output = List<u8>()
+  var patcher = Patcher.new(base.size, Verbatim {}, max_fetch: 2, max_size: 1 << 20)
+  var output = List<u8>()
   for chunk in chunks {
     patcher.push(chunk, (at, size) => copy base[at..at + size], bytes => output.extend(bytes))
   }
@@ -69,7 +70,7 @@ test "runs may be empty, short or side by side, and fetch nothing" (sizes: [u8])
 
 // The size of each write.
 fn pieces_of(instruction: [u8], max_fetch: FetchSize) -> List<Int> {
-  var patcher = Patcher.new(0, Verbatim {}, max_fetch), sizes = List<Int>()
+  var patcher = Patcher.new(0, Verbatim {}, max_fetch, max_size: 1 << 18), sizes = List<Int>()
   patcher.push(concat(["RDD1", instruction]), failing_fetch, bytes => sizes.push(bytes.size))
   sizes
 }
@@ -115,6 +116,7 @@ test "a malformed delta is refused" {
   expect rebuilt(digits, [concat(["RDD1", [1], largest, largest])]) fails :outside_old_data
   expect rebuilt(digits, [concat(["RDD1", [2], largest, "ab"])]) fails :truncated
   expect rebuilt(digits, [concat(["RDD1", [0], largest])]) fails :digest_mismatch
+  expect rebuilt(digits, [concat(["RDD1", [3], [0xff; 4], "D"])]) fails :too_large
 }
 
 test "a fetch that returns too little, too much or nothing stops the rebuild" {

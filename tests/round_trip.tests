@@ -8,7 +8,9 @@ fn delta_of(base: [u8], new: [u8], block_size: Int) -> List<u8> {
   rolldelta.diff(rolldelta.sign(base, sha256.sha256, block_size), new, sha256.sha256, Sha256.new())
 }
 
-fn patched(base: [u8], delta: [u8]) -> List<u8> { rolldelta.patch(base, delta, Sha256.new()) }
+fn patched(base: [u8], delta: [u8]) -> List<u8> {
+  rolldelta.patch(base, delta, Sha256.new(), max_size: 1 << 20)
+}
 
 fn noise(seed: Int, size: Int) -> List<u8> {
   var rng = random.new(seed)

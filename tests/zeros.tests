@@ -5,7 +5,9 @@ import sha256 { Sha256 }
 
 fn zeros(count: Size) -> List<u8> { List.filled(count, u8(0)) }
 
-fn patched(base: [u8], delta: [u8]) -> List<u8> { rolldelta.patch(base, delta, Sha256.new()) }
+fn patched(base: [u8], delta: [u8]) -> List<u8> {
+  rolldelta.patch(base, delta, Sha256.new(), max_size: 1 << 20)
+}
 
 // The header and the end take 38 bytes.
 fn framed(instructions: [u8], new: [u8]) -> List<u8> {
@@ -26,7 +28,7 @@ test "32 zeros are a run, and 31 are a literal" {
 }
 
 test "rebuilding a run fetches nothing" {
-  var patcher = Patcher.new(0, Sha256.new()), written = List<u8>()
+  var patcher = Patcher.new(0, Sha256.new(), max_size: 32), written = List<u8>()
   patcher.push(framed([3, 32], zeros(32)), (_, _) => panic("it fetched"), bytes => written += bytes)
   patcher.finish()
   expect written == zeros(32)
@@ -75,4 +77,5 @@ test "a damaged run is refused" {
   expect patched([], framed([3, 33], zeros(32))) fails :digest_mismatch
   expect patched([], framed([3, 32], zeros(32))[..5]) fails :truncated
   expect patched([], framed([4, 32], zeros(32))) fails :damaged
+  expect patched([], framed([3, 0x8e, 0x9f, 0x8e, 32], zeros(32))) fails :too_large
 }
