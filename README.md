@@ -127,27 +127,27 @@ On one core of a Xeon, with SHA-256 and 2 GiB files, the demo signs and patches 
 ## What's proved
 [proved.stet](proved.stet) has the laws about whole streams, and [proved_checkpoints.stet](proved_checkpoints.stet) those about carrying on.
 
-- **Signing, diffing and patching succeed and give exactly the new data,** unless some new bytes have an old block's strong hash and aren't that block. That holds in memory, and however each of the four streams is cut.
-- **A delta never spells out 32 zeros in a row,** in one literal or across neighboring ones, whatever the signature is. Each run that a Differ sends has at least 32, and takes in all the zeros beside it that no copy covers, up to the format's limit of 2^56.
-- **Chunks change nothing.** The signature and the delta are the same bytes, and a reader or a Patcher gives the same result or the same error, whatever `max_fetch` is. For a Patcher, that's if each fetch returns its range of one unchanging base and no write fails.
-- **A rebuild only succeeds if the delta ends with the digest of exactly what was written,** whatever the delta and the base are. It can't succeed after any `push` or any `write` has failed.
-- **However often a rebuild is cut off, carrying on from any of its checkpoints gives the result or the error of an uninterrupted one,** given the same old data, delta and limit. None of those checkpoints is refused, and each run may have its own interval, chunks and fetch size.
-- **Whatever the checkpoint is, a rebuild that carries on only succeeds if the kept bytes as read back, and then all that was written, have the digest that the delta ends with.** Those never pass `max_size` together, and no more than `max_fetch` is read back at a time.
-- A checkpoint is 64 bytes more than the digest, and is read as it was written. One that's cut short, lengthened or has one byte changed is refused. So are old data of another size, and kept bytes with another digest.
+- **Signing, diffing and patching succeed and give exactly the new data,** unless some new bytes have an old block's strong hash and aren't that block. That holds in memory, and in chunks of any size.
+- **A delta that you make never spells out 32 zeros in a row,** in one literal or across neighboring ones, whatever the signature is. Each of its runs has at least 32 zeros, and takes in all those beside it that no copy covers, up to the format's limit of 2^56.
+- **Chunks change nothing.** The signature and the delta are the same bytes, and a SignatureReader or a Patcher gives the same result or the same error. The size of the fetches changes nothing either.
+- **A rebuild only succeeds if the delta ends with the digest of exactly what was written,** whatever the delta and the old data are. It can't succeed after any `push` or any `write` has failed.
+- **However often a rebuild is cut off, carrying on from any of its checkpoints gives the result or the error of an uninterrupted one,** if the old data, the delta, `max_size` and the kept bytes are unchanged. The interval, the chunks and `max_fetch` may differ each time.
+- **A rebuild that carries on only succeeds if the delta ends with the digest of the whole result,** whatever the checkpoint is. The whole result is the kept bytes as they were read back, and then all that was written.
+- A checkpoint is 64 bytes longer than the digest, and is read as it was written. It's refused if it's cut short, lengthened or has one byte changed, if the old data has another size, or if the kept bytes have another digest.
 - A `push_with_checkpoints` that succeeds makes one checkpoint for each multiple of the interval that it reaches. Handing them to you is only tested.
-- A rebuild never writes more than `max_size`, and that limit only stops a delta that describes more.
+- A result never passes `max_size`, counting any kept bytes, and that limit only stops a delta that describes more.
 - Signatures and deltas are written and read as the formats below say, and a malformed one is refused.
-- The search finds the first full block that's there, and only passes one over within an eighth of a block after a window that has a block's checksum but not its hash. That covers the fast checksum, rolling it, the index and its filter. A Differ sends each match as a copy.
+- From the end of each copy, a Differ finds the next full block of the old data, and sends it as a copy. It can only miss one that starts within an eighth of a block after a false match: bytes that have a block's checksum but not its strong hash.
 - No signature, delta, checkpoint or data makes an index or a sum in this package go out of range. The one explicit panic is for signing over 2^56 bytes.
-- A Patcher only fetches within `old_size`, and at most `max_fetch` bytes at a time.
-- After a `push`, a Signer holds less than a block of data and a Differ at most its buffer's size and a count of zeros, and neither holds any output.
+- A Patcher only fetches within `old_size`, and fetches or reads back at most `max_fetch` bytes at a time.
+- After a `push`, a Signer holds less than a block of data, and a Differ at most two blocks and 64 KiB. Neither holds back any finished output.
 - `sign`, `diff` and `patch` always end, and so does each `push`, `push_with_checkpoints`, `resume` and `finish`.
 
 ### Where the proofs stop
-- They're checked for SHA-256, and for sample hash sizes of 1, 3 and 16 bytes. They suppose that your own functions return, and that std keeps its claims.
-- The round trip, the delta's bytes, a Patcher's errors, carrying on and the digests of what was kept and written are proved for `Sha256`, and for any digest whose value doesn't depend on where its input is cut. A digest says that by the optional `value_after` in [core/digest.stet](core/digest.stet). Nothing checks it of one that leaves that out, as the example above does.
-- That a Patcher fetches and reads back the right ranges and writes the right bytes is proved for functions that work in memory. The demo's use of files is only tested.
-- They say nothing of how well a hash or a digest resists collisions, or of how small a delta is. Data on which the rolling checksum keeps colliding, such as a large table of bit parities, can be sent again in full.
+- **With a digest of your own, don't take the six rules in bold as proved.** They're proved for `Sha256`. Five of them also hold for a digest that defines the optional `value_after` and keeps its claims, in [core/digest.stet](core/digest.stet). `QuickDigest` above doesn't define it. That carrying on gives the uninterrupted result is proved for `Sha256` alone.
+- The proofs are checked for strong hashes of 32 bytes, as SHA-256's are, and for sample sizes of 1, 3 and 16 bytes. They suppose that your own functions return, and that std keeps its claims.
+- Which result or error a Patcher gives is proved for data in memory, where the old data doesn't change and no fetch or write fails. The demo's use of files is only tested, and [REVIEWS.md](REVIEWS.md) has the bugs that were found in it.
+- Nothing is proved of speed, of how well a hash or a digest resists collisions, or of how small a delta is. Data on which the rolling checksum keeps colliding, such as a large table of bit parities, can be sent again in full. And if the old data has a block of zeros, empty space is sent as copies of it and not as a run, so 512 MiB can cost about 1 MB.
 
 ## What's only tested
 - Total memory, including the literal that a Differ is putting together. tests/memory.tests passes 8 MiB or more through a Signer, a Differ and a Patcher, each under a limit of 1 MiB, and checks that `patch` stops at `max_size` under the same limit. A Patcher that reads back 192 MiB has to fit in it too, and so does a signature of 16,000 blocks. Larger signatures were measured by hand.
