@@ -46,3 +46,65 @@ Most of these are documented or deliberate, but each could hurt a user.
 - **`rebuild` replaces a target that's a symbolic link, while `patch` updates the file behind it.** After `rebuild link delta link`, that file still has the old data, and nothing warns of it.
 - **Repeating a finished `rebuild` in place says that "the old data or the delta is wrong".** The file is right and stays so. But a device that lost power just as the first run ended can't tell that from a bad update.
 - **`rebuild` refuses a target whose name has 241 bytes,** which `patch` accepts.
+
+## 2027-01-06, a second review, at 9c8528b
+Three more bugs, all in the demo's `rebuild`, and each ends with exit code 0 and no warning. I found none in the package itself. No code has changed since the review above, so its two bugs are still open.
+
+### What I tried
+- 60,000 deltas that no Differ made, against a separate model in Python. They had empty instructions, padded and huge numbers, cuts, flipped bits, and real or forged checkpoints. The results, the errors and each checkpoint's bytes matched, apart from the last point for the owner below.
+- 6,000 round trips with hashes of 8, 20, 64 and 300 bytes, one with its key as an argument, and with digests that are empty, long or of varying length. 6,000 signatures with a flipped bit were each refused, or still gave the new data.
+- `stet release` and `stet prove deps` in a program that imports the package, and the tests as Wasm and as JavaScript. All passed, but for the test of the memory limit itself, which JavaScript didn't enforce.
+- Times with chunks, fetches and intervals of 1 byte, 2 GiB in one push, and a signature of 16 million blocks, which took the 56 bytes a block that README.md says. Moves, insertions and deletions in 12 kinds of patterned data, such as counters, tables and padded flash, never had over two blocks of literals.
+- The demo with signals, names that aren't UTF-8, and files that are changed, cut, replaced or linked during a run or between two.
+
+### Bugs
+Each starts in an empty folder, after this. `stopped` cuts a rebuild off after its first checkpoint, as a kill does.
+
+```bash
+head -c 256M /dev/urandom > old
+{ printf A; head -c 100M old; printf A; tail -c 156M old; } > a
+{ printf B; head -c 100M old; printf B; tail -c 156M old; } > b
+demo sign old sig; demo diff sig a a.delta; demo diff sig b b.delta
+stopped() { (ulimit -f 80000; demo rebuild "$@" 8000000000); }
+```
+
+**1. `rebuild` overwrites a file that isn't its target, if the working folder's `result` is a link.**
+- Input: a folder with a stopped rebuild is copied with hard links, as backup tools make snapshots. The first rebuild is finished, and then the copy gets another update.
+
+  ```bash
+  mkdir mon; stopped old a.delta mon/img
+  cp -al mon tue
+  demo rebuild old a.delta mon/img 8000000000; cmp a mon/img
+  demo rebuild old b.delta tue/img 8000000000; cmp a mon/img
+  ```
+- Right answer: mon/img stays equal to `a`. It was finished and verified, and the last command doesn't name it.
+- What it did: tue/img was right, but mon/img became a mix of `a` and `b`.
+- A symbolic link does it too. In a folder with mode 1777, I made out.rolldelta-work with another owner, a checkpoint that keeps 0 bytes at delta position 4, and `result` as a link to a private file of mine. `rebuild` of `out` replaced that file's contents with the new data. With a plain `result` there, my 0600 target ended up as that owner's, with mode 0666. I ran those two as root, and set the owner by `chown`.
+
+**2. `rebuild` installs a wrong result, and loses the old data, if its working file is cut short while it runs.**
+- Input: an update in place, during which someone empties the large working file, as they might to free a disk that's filling up.
+
+  ```bash
+  demo rebuild old a.delta old 8000000000 &
+  until [ -e old.rolldelta-work/checkpoint ]; do sleep 0.001; done
+  truncate -s 0 old.rolldelta-work/result; wait $!; echo $?; cmp a old
+  ```
+- Right answer: it fails or starts over, and keeps `old` until it has the new data. NOTES.md says "The target appears only when verified". The same cut between two runs is caught, and removing the working folder during a run is an error.
+- What it did: it replaced `old` with only the part written after the cut, about 190 of the 256 MiB, so neither version is left on that side.
+
+**3. A target that's made private while its rebuild is stopped becomes readable by everyone.**
+- Input:
+
+  ```bash
+  cp old img; chmod 644 img; stopped img a.delta img
+  chmod 600 img
+  demo rebuild img a.delta img 8000000000; stat -c %a img
+  ```
+- Right answer: 600, the mode that it had when this run began. NOTES.md says "A target keeps its permissions", and a run that starts over does give 600.
+- What it did: 644. Likewise, a 0600 target that was created between the runs, with another owner, became root's with mode 644.
+
+### For the owner to decide
+- **A sparse image comes back at its full size.** A 2 GiB image that took 4 KiB of disk has a delta of 47 bytes, and takes 2 GiB after the demo's `patch` or `rebuild`. The ticket asks for zeros as ordinary data, but an image that fitted on a device may not fit after an update.
+- **`rebuild` deletes all that's in TARGET.rolldelta-work, even what it didn't put there.** A delta and another file that I'd kept in that folder were gone after a success.
+- **The demo can leave files behind.** Ctrl-C during `patch` leaves the partial result as a hidden `.saving~` file beside the target. `rebuild` refuses a target that's a folder or a pipe, but leaves an empty working folder for it.
+- **A number of over 64 bits near a delta's end is refused as "ends too soon",** where README.md says damage. That needs the delta to end less than 21 bytes from the instruction's start, as it can with a very short digest. It's still refused, but a caller may take it for a cut download.
