@@ -129,3 +129,49 @@ test "after a power cut at any moment, the progress is sound and a second run fi
   expect io.read(target) == new_data()
   expect io.list_names(".").all(name => name is "delta" | "new" | "old")
 }
+
+type Damage = cut(size: Size) | lengthen(size: Size) | flip(at: Size)
+
+fn damage_partial_result(damage: Damage) {
+  file = io.Folder.open_to_edit("old.rolldelta-work").open_to_write("result", create: false)
+  match damage {
+    :cut(size) => file.resize(size)
+    :lengthen(size) => file.add(List.filled(size, u8(0)))
+    :flip(at) => file.write_at(at, [~(file.read_exact(at, 1) else panic("it's too short"))[0]])
+  }
+}
+
+// Another program, which damages the partial result once, as soon as that has `size` bytes.
+type Meddler { size: Size, damage: Damage? }
+
+Meddler is Disk {
+  fn write_at(edit self, f: system.OpenFile, at: Int, data: [u8]) -> Disk.write_at {
+    answer = Disk.write_at(f, at, data)
+    if at + data.size >= @size and @damage.take() is some(damage) {
+      damage_partial_result(damage) catch error { panic("{error}") }
+    }
+
+    answer
+  }
+
+  forward open, open_like, open_to_change, open_above, save_target, draft, draft_in_turn, draft_like
+  forward create_to_replace, publish, copy_range, read_at, read_at_yielding, sync, sync_yielding
+  forward resize, reserve, truncate_and_reopen, size, stat_file, lock, is_locked, sync_parent
+  forward unlink, keep_open, free_space, close, real_path
+}
+
+test "an update in place fails and keeps the old data if its partial result is damaged" {
+  set_up()
+  with Disk = Meddler { size: 1000, damage: each(Damage.cut(0), :flip(0)) } {
+    expect rebuild("old", "delta", "old", limit, interval) fails io.Error {
+      path: "old.rolldelta-work/result",
+      reason: :changed,
+      ..,
+    }
+  }
+
+  expect io.read("old") == old_data()
+  rebuild("old", "delta", "old", limit, interval)
+  expect io.read("old") == new_data()
+  expect io.list_names(".") == ["delta", "old"]
+}
