@@ -130,14 +130,20 @@ test "after a power cut at any moment, the progress is sound and a second run fi
   expect io.list_names(".").all(name => name is "delta" | "new" | "old")
 }
 
-type Damage = cut(size: Size) | lengthen(size: Size) | flip(at: Size)
+type Damage = cut(size: Size) | lengthen(size: Size) | flip(at: Size) | remove | replace
 
 fn damage_partial_result(damage: Damage) {
-  file = io.Folder.open_to_edit("old.rolldelta-work").open_to_write("result", create: false)
+  folder = io.Folder.open_to_edit("old.rolldelta-work")
+  file = folder.open_to_write("result", create: false)
   match damage {
     :cut(size) => file.resize(size)
     :lengthen(size) => file.add(List.filled(size, u8(0)))
     :flip(at) => file.write_at(at, [~(file.read_exact(at, 1) else panic("it's too short"))[0]])
+    :remove => folder.remove_tree("result")
+    :replace => {
+      folder.remove_tree("result")
+      folder.create_new("result", replacing: none).add("another file")
+    }
   }
 }
 
@@ -173,5 +179,32 @@ test "an update in place fails and keeps the old data if its partial result is d
   expect io.read("old") == old_data()
   rebuild("old", "delta", "old", limit, interval)
   expect io.read("old") == new_data()
+  expect io.list_names(".") == ["delta", "old"]
+}
+
+type Place = Int where 0 <= it < 1000
+
+// The zeros are there because a hole in the file would read back as those.
+test "no damage to the partial result during a run reaches the target" (at: Place) {
+  new = each(new_data(), concat([old_data()[..100], [0; 1700]]))
+  set_up()
+  io.save("delta", delta_for(new))
+  if each(false, true) {
+    Fs.max_file_size = 700
+    expect rebuild("old", "delta", "old", limit, interval) fails io.Error { .. }
+    Fs.max_file_size = 1 << 30
+  }
+
+  with Disk = Meddler {
+    size: each(1000, 1500, new.size),
+    damage: each(Damage.cut(at), :lengthen(at + 1), :flip(at), :remove, :replace),
+  } {
+    expect rebuild("old", "delta", "old", limit, interval) fails io.Error(error)
+      and error.path.starts_with("old.rolldelta-work/result")
+  }
+
+  expect io.read("old") == old_data()
+  rebuild("old", "delta", "old", limit, interval)
+  expect io.read("old") == new
   expect io.list_names(".") == ["delta", "old"]
 }
