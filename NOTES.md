@@ -12,6 +12,7 @@ None.
 6. No signature, delta or checkpoint, even a forged one, can crash my program, make it fetch outside my old data, or take the result past my `max_size`. I have to set that limit, and to limit how much signature I take in, or they can fill my memory.
 7. However often and wherever a rebuild is cut off, carrying on from any of its checkpoints, with the same data and limit, gives the result or the error that it would have given uninterrupted.
 8. A delta that I make never spells out 32 consecutive zeros of my new data, in one literal or across neighboring ones.
+9. The demo's `rebuild` only replaces my target with a file that has the delta's digest as it lies on the disk, unless that file is changed in the last moment, after its last byte is written.
 
 ## Other rules
 - The old data's short last block is only matched at the very end of the new data.

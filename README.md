@@ -94,7 +94,7 @@ A checkpoint doesn't identify the delta or the old data's contents. If either ha
 1. At a checkpoint, flush and sync all of the result so far. The file's name has to be durable too.
 2. Then replace the saved checkpoint atomically and durably, as `io.save` does.
 3. To carry on, cut the result to `kept_size` before you add to it.
-4. Once `finish` succeeds, sync the result and rename it into place. Only then remove the checkpoint.
+4. Once `finish` succeeds, sync the result and rename it into place. Only then remove the checkpoint. `finish` checks what you were given to write, so if anything else could have touched the file, read it back and check its digest before the rename.
 
 Saving in another order can cost you the progress, since `resume` refuses kept bytes that were lost. Leave the old data as it is until the end.
 
@@ -103,6 +103,8 @@ Saving in another order can cost you the progress, since `resume` refuses kept b
     tmp/demo rebuild old.img update.delta rebuilt.img 8000000000
 
 Stop it at any moment, and run it again with the same arguments. It keeps its working files in the folder rebuilt.img.rolldelta-work, and removes that after a success or a refused delta. If its progress is refused, or leads to a refused result, it starts over, once. The delta has to be a file, and not a pipe.
+
+**It reads the result back before it replaces the target.** If the partial result was cut, lengthened or changed during the run, before its last byte was written, `rebuild` fails and names that file. The target is as it was, and the next run finishes. No program can notice a change in the last moment: one that comes after the last byte is written, between that read and the rename, can still reach the target.
 
 ## Your hash and digest
 Both sides have to use the same ones. The strong hash is any named `fn([u8]) -> [u8; n]`. The digest is std's `Sha256`, or a type of yours whose value doesn't depend on how the bytes are divided among calls of `add`:

@@ -2,6 +2,7 @@
 import io
 import rolldelta { Checkpoint, CheckpointError, Interval, PatchError, Patcher }
 import sha256 { Sha256 }
+import streams
 
 const digest_size = 32
 const max_checkpoint_size = digest_size + 128
@@ -92,7 +93,9 @@ fn Job.start_over(self) {
 
 // Writes the rest of the result, and moves it into place if it has the delta's digest.
 fn Job.complete(self, take patcher: Patcher<Sha256>, take result: io.File, delta_position: Size) {
+  var delta_end = streams.Tail.new(digest_size)
   @delta_file.read_with(at: delta_position, chunk => {
+    delta_end.add(chunk)
     patcher.push_with_checkpoints(
       chunk,
       @interval,
@@ -110,6 +113,12 @@ fn Job.complete(self, take patcher: Patcher<Sha256>, take result: io.File, delta
 
   patcher.finish()
   result.sync()
+
+  // The Patcher has only checked what it handed out, and anything may have happened to the file.
+  if digest_of(result) != delta_end.bytes() or not has_name(result, @result_path()) {
+    fail result.error(:changed)
+  }
+
   result.close()
   io.rename(@result_path(), @new_path)
 }
@@ -118,7 +127,16 @@ fn Job.complete(self, take patcher: Patcher<Sha256>, take result: io.File, delta
 fn Job.is_target_verified(self) -> Bool {
   at = Size.of(@delta_file.size() - digest_size) else return false
   target = io.open(@new_path) catch io.Error { reason: :missing, .. } { return false }
+  @delta_file.read_exact(at, digest_size) == digest_of(target)
+}
+
+fn digest_of(file: io.File) -> List<u8> {
   var digest = Sha256.new()
-  target.read_with(chunk => digest.add(chunk))
-  @delta_file.read_exact(at, digest_size) == digest.digest().list()
+  file.fail_if_changed(() => file.read_with(chunk => digest.add(chunk)))
+  digest.digest().list()
+}
+
+// A symbolic link to the file doesn't count.
+fn has_name(file: io.File, path: Path) -> Bool {
+  io.stat_no_follow(path) is some(named) and named.is_same_file(file.stat())
 }
