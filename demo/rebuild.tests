@@ -208,3 +208,14 @@ test "no damage to the partial result during a run reaches the target" (at: Plac
   expect io.read("old") == new
   expect io.list_names(".") == ["delta", "old"]
 }
+
+test "a partial result that has another name isn't written to" {
+  set_up()
+  stop_partway()
+  file_details.make_hard_link("new.rolldelta-work/result", "snapshot")
+  before = io.read("snapshot")
+  rebuild("old", "delta", "new", limit, interval)
+  expect io.read("snapshot") == before
+  io.remove("snapshot")
+  expect_finished()
+}

@@ -1,16 +1,21 @@
 #!/usr/bin/env python3
 """Runs the built demo's `rebuild` on a real disk, while things happen to its files."""
 import filecmp
+import hashlib
 import os
 import random
+import resource
 import shutil
 import signal
+import struct
 import subprocess
 import tempfile
 import time
+import zlib
 
 MIB = 1 << 20
 LIMIT = "8000000000"
+OTHER_USER = 4321
 
 
 def demo(*args):
@@ -46,6 +51,21 @@ def finish(base, version, target):
     assert not os.path.lexists(f"{target}.rolldelta-work")
 
 
+def stop(base, version, target):
+    """A limit on the size of files cuts it off between its first two checkpoints."""
+    def limit_file_size():
+        resource.setrlimit(resource.RLIMIT_FSIZE, (80 * MIB, 80 * MIB))
+        resource.setrlimit(resource.RLIMIT_CORE, (0, 0))
+
+    run = subprocess.run(command(base, version, target), preexec_fn=limit_file_size, capture_output=True)
+    assert run.returncode != 0 and os.path.exists(f"{target}.rolldelta-work/checkpoint")
+
+
+def mode_and_owner(path):
+    found = os.lstat(path)
+    return found.st_mode & 0o7777, found.st_uid
+
+
 def paused_update_in_place(image):
     """On a busy machine it may get too far before it's paused, and is then run again."""
     folder = f"{image}.rolldelta-work"
@@ -77,9 +97,62 @@ def partial_result_that_is_damaged_during_a_run():
         finish("case/image", "A", "case/image")
 
 
+def folder_that_is_copied_with_hard_links():
+    os.mkdir("case/first")
+    stop("old", "A", "case/first/image")
+    shutil.copytree("case/first", "case/copy", copy_function=os.link)
+    finish("old", "A", "case/first/image")
+    finish("old", "B", "case/copy/image")
+    assert are_equal("A", "case/first/image")
+
+
+def partial_result_that_is_a_link():
+    stop("old", "A", "case/image")
+    os.rename("case/image.rolldelta-work/result", "case/moved")
+    os.symlink("../moved", "case/image.rolldelta-work/result")
+    shutil.copy("case/moved", "case/before")
+    finish("old", "A", "case/image")
+    assert are_equal("case/before", "case/moved")
+
+
+def working_folder_that_is_a_link():
+    stop("old", "A", "case/image")
+    os.rename("case/image.rolldelta-work", "case/moved")
+    os.symlink("moved", "case/image.rolldelta-work")
+    shutil.copytree("case/moved", "case/before")
+    finish("old", "A", "case/image")
+    assert sorted(os.listdir("case/moved")) == ["checkpoint", "result"]
+    assert all(are_equal(f"case/before/{name}", f"case/moved/{name}") for name in ["checkpoint", "result"])
+
+
+def working_folder_of_another_user():
+    os.chmod("case", 0o1777)
+    with open("case/image", "wb"):
+        os.chmod("case/image", 0o600)
+    folder = "case/image.rolldelta-work"
+    os.mkdir(folder)
+    checkpoint = b"RDC1" + struct.pack("<7Q", 0, 4, 256 * MIB, 2, 0, 0, 32) + hashlib.sha256().digest()
+    with open(f"{folder}/checkpoint", "wb") as file:
+        file.write(checkpoint + struct.pack("<I", zlib.crc32(checkpoint)))
+    with open(f"{folder}/result", "wb") as planted:
+        os.chmod(f"{folder}/result", 0o666)
+        for name in [".", "checkpoint", "result"]:
+            os.chown(f"{folder}/{name}", OTHER_USER, OTHER_USER)
+        finish("old", "A", "case/image")
+        assert mode_and_owner("case/image") == (0o600, 0)
+        assert os.fstat(planted.fileno()).st_size == 0
+
+
 CASES = [
     partial_result_that_is_damaged_during_a_run,
+    folder_that_is_copied_with_hard_links,
+    partial_result_that_is_a_link,
+    working_folder_that_is_a_link,
 ]
+
+# Only root can give a file to another user.
+if os.geteuid() == 0:
+    CASES += [working_folder_of_another_user]
 
 with tempfile.TemporaryDirectory() as top:
     subprocess.run(["stet", "build", "demo/main.stet", "-o", f"{top}/demo"], check=True)
