@@ -219,3 +219,114 @@ test "a partial result that has another name isn't written to" {
   io.remove("snapshot")
   expect_finished()
 }
+
+type Trick =
+  | moved_behind_link
+  | second_name
+  | link_to_target
+  | link_to_nothing
+  | given_away
+  | pipe
+  | nested_folder
+
+// Changes what `name` is. Whatever isn't the rebuild's own any more is in the folder "elsewhere".
+fn play(trick: Trick, name: Path) {
+  match trick {
+    :moved_behind_link => {
+      io.rename(name, "elsewhere/moved")
+      file_details.make_symlink("/here/elsewhere/moved", name)
+    }
+    :second_name => if not Fs.is_folder(name.display()) {
+      file_details.make_hard_link(name, "elsewhere/linked")
+    }
+    :link_to_target | :link_to_nothing => {
+      io.remove_tree(name)
+      leads_to: Path = if trick == :link_to_target { "/here/new" } else { "/here/elsewhere/none" }
+      file_details.make_symlink(leads_to, name)
+    }
+    :given_away => file_details.chown(name, 4321, 4321)
+    :pipe => {
+      io.remove_tree(name)
+      file_details.make_pipe(name, 0o600)
+    }
+    :nested_folder => {
+      io.remove_tree(name)
+      io.make_folders("{name}/result")
+    }
+  }
+}
+
+data Access { mode: Int, user: Int, group: Int }
+
+fn access_of(file: io.File) -> Access {
+  found = file_details.metadata_of(file)
+  Access { mode: found.mode, user: found.user, group: found.group }
+}
+
+fn state_of(file: io.File) -> (List<u8>, Access) { (file.read_all(), access_of(file)) }
+
+fn files_elsewhere() -> List<(Text, List<u8>, Access)> {
+  io.walk("elsewhere", enter: _ => true).map(entry => {
+    file = io.open(entry.path)
+    (entry.name, if entry.stat.kind == :file { file.read_all() } else { [] }, access_of(file))
+  })
+}
+
+test "whatever is in its working folder, a rebuild finishes and changes no other file" {
+  set_up()
+  stop_partway()
+  io.save_private("new", "an earlier version")
+  io.make_folders("elsewhere")
+  folder: Path = "new.rolldelta-work"
+  left = io.open("{folder}/result")
+  name: Path = each(folder, "{folder}/result", "{folder}/checkpoint")
+  trick = each(Trick.all)
+  play(trick, name)
+  target = io.open("new")
+  before = (files_elsewhere(), state_of(target))
+  left_before = state_of(left)
+
+  rebuild("old", "delta", "new", limit, interval)
+  expect (files_elsewhere(), state_of(target)) == before
+  if trick == :given_away and name.display() != "new.rolldelta-work/checkpoint" {
+    expect state_of(left) == left_before
+  }
+
+  expect io.stat_no_follow("new")?.kind == :file
+  io.remove_tree("elsewhere")
+  expect_finished()
+}
+
+test "a working folder that can't be cleared away leaves the target as it was" {
+  set_up()
+  stop_partway()
+  io.save("new", "an earlier version")
+  file_details.chown("new.rolldelta-work", 4321, 4321)
+  Fs.denied = ["new.rolldelta-work/result"]
+  expect rebuild("old", "delta", "new", limit, interval) fails io.Error { reason: :denied, .. }
+  expect io.read("new") == "an earlier version".bytes
+}
+
+// Starting over would fail, since the old data is gone.
+test "a run that was stopped after it put its result in place only cleans up" {
+  set_up()
+  io.save("old", new_data())
+  io.make_folders("old.rolldelta-work")
+  if each(false, true) {
+    file_details.make_hard_link("old", "old.rolldelta-work/result")
+  }
+
+  if each(false, true) { file_details.chown("old.rolldelta-work", 4321, 4321) }
+  rebuild("old", "delta", "old", limit, interval)
+  expect io.read("old") == new_data()
+  expect io.list_names(".") == ["delta", "old"]
+}
+
+test "a link to the new data isn't taken for a result that's in place" {
+  set_up()
+  io.make_folders("new.rolldelta-work")
+  io.save("new.rolldelta-work/result", new_data())
+  file_details.make_symlink("new.rolldelta-work/result", "new")
+  rebuild("old", "delta", "new", limit, interval)
+  expect_finished()
+}
