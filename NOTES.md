@@ -13,6 +13,7 @@ None.
 7. However often and wherever a rebuild is cut off, carrying on from any of its checkpoints, with the same data and limit, gives the result or the error that it would have given uninterrupted.
 8. A delta that I make never spells out 32 consecutive zeros of my new data, in one literal or across neighboring ones.
 9. The demo's `rebuild` only replaces my target with a file that has the delta's digest as it lies on the disk, unless that file is changed in the last moment, after its last byte is written.
+10. Whatever `rebuild` finds in its working folder, it changes the contents, permissions and owner of no file but my target and its own working files.
 
 ## Other rules
 - The old data's short last block is only matched at the very end of the new data.
@@ -30,5 +31,5 @@ None.
 - Carrying on refuses, in this order and before it writes: a damaged checkpoint, old data of another size, more kept bytes than `max_size`, and kept bytes that are missing or wrong. It reads the kept bytes back once, a fetch's size at a time, and never writes them again.
 - A checkpoint doesn't name its delta. Carrying on with another one is only caught as any wrong delta is, by the digest at the latest.
 - The demo's `rebuild` saves a checkpoint every 64 MiB. If its saved progress is refused, or leads to a refused result, it starts over, once. The target appears only when verified, and no working files remain after a success or a refused delta.
-- `rebuild` keeps its working files after a failure of the disk, so that it can carry on. If an earlier run was stopped after it moved the result into place, it checks the target's digest and only cleans up.
+- `rebuild` keeps its working files after a failure of the disk, so that it can carry on. If an earlier run was stopped after it moved the result into place, it checks that the target is a plain file with the delta's digest, and only cleans up.
 - Rebuilds whose targets are in one folder take turns. A target keeps its permissions, but one that's a symbolic link is replaced by the file.

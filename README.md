@@ -106,6 +106,8 @@ Stop it at any moment, and run it again with the same arguments. It keeps its wo
 
 **It reads the result back before it replaces the target.** If the partial result was cut, lengthened or changed during the run, before its last byte was written, `rebuild` fails and names that file. The target is as it was, and the next run finishes. No program can notice a change in the last moment: one that comes after the last byte is written, between that read and the rename, can still reach the target.
 
+**It only carries on from its own files.** It refuses progress if the working folder is a link or another user's, if a working file isn't a plain file, or if the partial result has another name, or belongs to neither you nor the target's owner. It then starts over, or fails with the target untouched if it can't clear that folder away.
+
 ## Your hash and digest
 Both sides have to use the same ones. The strong hash is any named `fn([u8]) -> [u8; n]`. The digest is std's `Sha256`, or a type of yours whose value doesn't depend on how the bytes are divided among calls of `add`:
 

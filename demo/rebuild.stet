@@ -1,11 +1,15 @@
 // A rebuild that can be stopped at any moment, even by a power cut, and carried on by another run.
+import file_details
 import io
 import rolldelta { Checkpoint, CheckpointError, Interval, PatchError, Patcher }
 import sha256 { Sha256 }
 import streams
+import unix { Process }
 
 const digest_size = 32
 const max_checkpoint_size = digest_size + 128
+const result_name = "result"
+const checkpoint_name = "checkpoint"
 
 type Job {
   old_file: io.File,
@@ -15,10 +19,9 @@ type Job {
   interval: Interval,
 }
 
-// Every working file is in here, including any that `io.save` leaves when it's killed.
+// Every working file is in here, including any that a save leaves when it's killed.
 fn Job.folder(self) -> Path { "{@new_path}.rolldelta-work" }
-fn Job.result_path(self) -> Path { "{@folder()}/result" }
-fn Job.checkpoint_path(self) -> Path { "{@folder()}/checkpoint" }
+fn Job.result_path(self) -> Path { "{@folder()}/{result_name}" }
 
 // A failure of the disk leaves the working files, so that a later run can carry on.
 pub fn rebuild(
@@ -56,20 +59,16 @@ pub fn rebuild(
 // Finishes what an earlier run began. Returns false if there's nothing to carry on from.
 fn Job.carry_on(self) -> Bool {
   if not io.exists(@folder()) { return false }
+  folder = @own_folder() else @new_folder()
 
   // That run may have been stopped just after it moved the result into place, and a power cut can
   // then leave the file with both names. Starting over would fail if it has replaced the old data.
-  if not io.exists(@result_path()) or io.is_same_file(@result_path(), @new_path) {
+  if not folder.exists(result_name) or is_at(folder.stat(result_name), @new_path) {
     return @is_target_verified()
   }
 
-  bytes = io.read(@checkpoint_path(), max_checkpoint_size) catch error {
-    if error.reason is :missing | :too_large { return false }
-    fail error
-  }
-
-  saved = Checkpoint.read(bytes)
-  result = io.open_to_write(@result_path(), create: false)
+  saved = read_checkpoint(folder) else return false
+  result = @reopen_result(folder) else return false
   patcher = Patcher.resume(
     saved,
     @old_file.size(),
@@ -79,20 +78,67 @@ fn Job.carry_on(self) -> Bool {
   )
 
   result.resize(saved.kept_size)
-  @complete(patcher, result, saved.delta_position)
+  @complete(patcher, folder, result, saved.delta_position)
   true
 }
 
 fn Job.start_over(self) {
-  io.remove_tree(@folder())
-  io.make_folders(@folder())
+  folder = @new_folder()
   result = io.create_new(@result_path(), replacing: @new_path)
-  io.sync_parent(@result_path())
-  @complete(Patcher.new(@old_file.size(), Sha256.new(), max_size: @max_size), result, 0)
+  folder.sync()
+  @complete(Patcher.new(@old_file.size(), Sha256.new(), max_size: @max_size), folder, result, 0)
+}
+
+// Unlike a path, an open Folder follows no link, and can't be swapped for another.
+fn Job.open_folder(self) -> io.Folder {
+  file_details.with_parent(@folder(), (parent, name) => parent.subfolder(name))
+}
+
+// The working folder that's there, unless it's a link or another user's.
+fn Job.own_folder(self) -> io.Folder? {
+  folder = @open_folder() catch io.Error { reason: :link | :not_folder | :denied, .. } {
+    return none
+  }
+
+  if file_details.metadata_of(folder).user == Process.user() { folder } else { none }
+}
+
+// An empty working folder, in place of whatever had its name.
+fn Job.new_folder(self) -> io.Folder {
+  io.remove_tree(@folder())
+  file_details.make_folder(@folder(), 0o777)
+  @open_folder()
+}
+
+fn read_checkpoint(folder: io.Folder) -> Checkpoint? {
+  bytes = folder.read(checkpoint_name, max_checkpoint_size) catch error {
+    if error.reason is :missing | :too_large | :link | :is_folder | :not_file { return none }
+    fail error
+  }
+
+  Checkpoint.read(bytes)
+}
+
+// Opens the partial result, unless writing to it could change a file that isn't this rebuild's.
+fn Job.reopen_result(self, folder: io.Folder) -> io.File? {
+  found = try file_details.metadata_in(folder, result_name)
+  if found.kind != :file or found.links != 1 { return none }
+
+  // When root runs this, the result belongs to the target's owner from the start.
+  owner = file_details.metadata(@new_path, follow: true)?.user
+  if found.user != Process.user() and found.user != owner { return none }
+
+  folder.open_to_write(result_name, create: false)
 }
 
 // Writes the rest of the result, and moves it into place if it has the delta's digest.
-fn Job.complete(self, take patcher: Patcher<Sha256>, take result: io.File, delta_position: Size) {
+fn Job.complete(
+  self,
+  take patcher: Patcher<Sha256>,
+  folder: io.Folder,
+  take result: io.File,
+  delta_position: Size,
+) {
   var delta_end = streams.Tail.new(digest_size)
   @delta_file.read_with(at: delta_position, chunk => {
     delta_end.add(chunk)
@@ -105,7 +151,7 @@ fn Job.complete(self, take patcher: Patcher<Sha256>, take result: io.File, delta
         :checkpoint(bytes) => {
           // The result goes first, or a power cut could lose bytes that the checkpoint counts on.
           result.sync()
-          io.save(@checkpoint_path(), bytes)
+          folder.save(checkpoint_name, bytes)
         }
       },
     )
@@ -115,7 +161,7 @@ fn Job.complete(self, take patcher: Patcher<Sha256>, take result: io.File, delta
   result.sync()
 
   // The Patcher has only checked what it handed out, and anything may have happened to the file.
-  if digest_of(result) != delta_end.bytes() or not has_name(result, @result_path()) {
+  if digest_of(result) != delta_end.bytes() or not is_at(result.stat(), @result_path()) {
     fail result.error(:changed)
   }
 
@@ -123,11 +169,11 @@ fn Job.complete(self, take patcher: Patcher<Sha256>, take result: io.File, delta
   io.rename(@result_path(), @new_path)
 }
 
-// Whether the target has the digest that the delta ends with.
+// Whether the target is a plain file with the digest that the delta ends with.
 fn Job.is_target_verified(self) -> Bool {
+  if io.stat_no_follow(@new_path)?.kind != :file { return false }
   at = Size.of(@delta_file.size() - digest_size) else return false
-  target = io.open(@new_path) catch io.Error { reason: :missing, .. } { return false }
-  @delta_file.read_exact(at, digest_size) == digest_of(target)
+  @delta_file.read_exact(at, digest_size) == digest_of(io.open(@new_path))
 }
 
 fn digest_of(file: io.File) -> List<u8> {
@@ -136,7 +182,7 @@ fn digest_of(file: io.File) -> List<u8> {
   digest.digest().list()
 }
 
-// A symbolic link to the file doesn't count.
-fn has_name(file: io.File, path: Path) -> Bool {
-  io.stat_no_follow(path) is some(named) and named.is_same_file(file.stat())
+// Whether `path` is a name of that file. A symbolic link to it doesn't count.
+fn is_at(file: io.Stat?, path: Path) -> Bool {
+  file is some(wanted) and io.stat_no_follow(path) is some(found) and found.is_same_file(wanted)
 }

@@ -1,8 +1,9 @@
 import file_details
 import random
 import system { FakeDisk }
+import unix { FakeProcess }
 
-with Fs, Disk, FileInfo, FileControl = FakeDisk.new()
+with Fs, Disk, FileInfo, FileControl = FakeDisk.new(), Process = FakeProcess {}
 
 const interval = 500
 const limit = 10_000
