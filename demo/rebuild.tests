@@ -331,3 +331,14 @@ test "a link to the new data isn't taken for a result that's in place" {
   rebuild("old", "delta", "new", limit, interval)
   expect_finished()
 }
+
+test "a target that's made private while its rebuild is stopped stays private" {
+  set_up()
+  stop_partway()
+  io.save_private("new", "an earlier version")
+  owner = each(0, 4321)
+  file_details.chown("new", owner, owner)
+  rebuild("old", "delta", "new", limit, interval)
+  expect_finished()
+  expect access_of(io.open("new")) == Access { mode: 0o600, user: owner, group: owner }
+}

@@ -143,16 +143,34 @@ def working_folder_of_another_user():
         assert os.fstat(planted.fileno()).st_size == 0
 
 
+def target_that_is_made_private():
+    shutil.copy("old", "case/image")
+    stop("case/image", "A", "case/image")
+    os.chmod("case/image", 0o600)
+    finish("case/image", "A", "case/image")
+    assert mode_and_owner("case/image") == (0o600, os.geteuid())
+
+
+def target_that_another_user_creates():
+    stop("old", "A", "case/image")
+    with open("case/image", "wb"):
+        os.chmod("case/image", 0o600)
+        os.chown("case/image", OTHER_USER, OTHER_USER)
+    finish("old", "A", "case/image")
+    assert mode_and_owner("case/image") == (0o600, OTHER_USER)
+
+
 CASES = [
     partial_result_that_is_damaged_during_a_run,
     folder_that_is_copied_with_hard_links,
     partial_result_that_is_a_link,
     working_folder_that_is_a_link,
+    target_that_is_made_private,
 ]
 
 # Only root can give a file to another user.
 if os.geteuid() == 0:
-    CASES += [working_folder_of_another_user]
+    CASES += [working_folder_of_another_user, target_that_another_user_creates]
 
 with tempfile.TemporaryDirectory() as top:
     subprocess.run(["stet", "build", "demo/main.stet", "-o", f"{top}/demo"], check=True)
