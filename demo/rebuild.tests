@@ -264,6 +264,11 @@ fn access_of(file: io.File) -> Access {
   Access { mode: found.mode, user: found.user, group: found.group }
 }
 
+fn access_at(path: Path) -> Access {
+  found = file_details.metadata(path, follow: false) else panic("there's no {path.display()}")
+  Access { mode: found.mode, user: found.user, group: found.group }
+}
+
 fn state_of(file: io.File) -> (List<u8>, Access) { (file.read_all(), access_of(file)) }
 
 fn files_elsewhere() -> List<(Text, List<u8>, Access)> {
@@ -340,5 +345,90 @@ test "a target that's made private while its rebuild is stopped stays private" {
   file_details.chown("new", owner, owner)
   rebuild("old", "delta", "new", limit, interval)
   expect_finished()
-  expect access_of(io.open("new")) == Access { mode: 0o600, user: owner, group: owner }
+  expect access_at("new") == Access { mode: 0o600, user: owner, group: owner }
+}
+
+type Mode = Int where 0 <= it <= 0o7777
+type Id = Int where 0 <= it <= 2
+type Changes = Int where 0 <= it < 50
+
+type Event =
+  | create_target(is_up_to_date: Bool)
+  | link_target
+  | remove_target
+  | chmod(Mode)
+  | chown(user: Id, group: Id)
+  | run_until_disk_is_full
+  | run_until_power_cut(Changes)
+
+type History = List<Event> where it.size <= 8
+
+// What a run that began now, and wasn't stopped, would give the target.
+fn uninterrupted_access() -> Access {
+  if io.exists("new") { file_details.make_hard_link("new", "twin") }
+  rebuild("old", "delta", "twin", limit, interval)
+  access = access_at("twin")
+  io.remove("twin")
+  access
+}
+
+fn play_event(event: Event) {
+  is_plain = io.stat_no_follow("new")?.kind == :file
+  match event {
+    :create_target(is_up_to_date) => {
+      io.remove("new")
+      io.save("new", if is_up_to_date { new_data() } else { old_data() })
+    }
+    :link_target => {
+      io.remove("new")
+      file_details.make_symlink("delta", "new")
+    }
+    :remove_target => io.remove("new")
+    :chmod(mode) => if is_plain { file_details.chmod("new", mode | 0o600) }
+    :chown(user, group) => if is_plain { file_details.chown("new", user, group) }
+    :run_until_disk_is_full => {
+      allowed = uninterrupted_access()
+      Fs.max_file_size = 1200
+      rebuild("old", "delta", "new", limit, interval) catch io.Error { reason: :too_large, .. } {
+        expect access_at("new.rolldelta-work/result") == allowed
+      }
+
+      Fs.max_file_size = 1 << 30
+    }
+    :run_until_power_cut(changes) => {
+      Disk.power_loss_after = changes
+      rebuild("old", "delta", "new", limit, interval) catch io.Error(_) {}
+      Disk.restart(changes)
+      Disk.power_loss_after = -1
+    }
+  }
+}
+
+fn expect_uninterrupted_outcome(history: [Event]) {
+  for event in history { play_event(event) }
+  expected = uninterrupted_access()
+  rebuild("old", "delta", "new", limit, interval)
+  expect_finished_with(expected)
+}
+
+fn expect_finished_with(access: Access) {
+  expect io.stat_no_follow("new")?.kind == :file and access_at("new") == access
+  expect_finished()
+}
+
+test "whatever happens to the target between runs, it ends as an uninterrupted run leaves it" (
+  history: History,
+) {
+  set_up()
+  expect_uninterrupted_outcome(history)
+}
+
+// With no partial result yet, it looks like a run that has put its result in place.
+test "a target that's already up to date also ends as an uninterrupted run leaves it" {
+  set_up()
+  expect_uninterrupted_outcome([
+    :create_target(true),
+    each(Event.chmod(0o4755), :chown(1, 2)),
+    :run_until_power_cut(each(0..12)),
+  ])
 }

@@ -1,5 +1,6 @@
 #!/usr/bin/env python3
 """Runs the built demo's `rebuild` on a real disk, while things happen to its files."""
+import errno
 import filecmp
 import hashlib
 import os
@@ -160,12 +161,38 @@ def target_that_another_user_creates():
     assert mode_and_owner("case/image") == (0o600, OTHER_USER)
 
 
+def target_whose_access_list_changes():
+    """Its mode is 0640 both with and without the entry that lets another user read it."""
+    name = "system.posix_acl_access"
+    nobody = 0xFFFFFFFF
+    entries = [(1, 6, nobody), (2, 4, OTHER_USER), (4, 4, nobody), (16, 4, nobody), (32, 0, nobody)]
+    access_list = struct.pack("<I", 2) + b"".join(struct.pack("<HHI", *entry) for entry in entries)
+    with open("case/image", "wb"):
+        os.chmod("case/image", 0o640)
+    stop("old", "A", "case/image")
+    try:
+        os.setxattr("case/image", name, access_list)
+    except OSError as error:
+        if error.errno == errno.EOPNOTSUPP:
+            return print("skipped: this disk has no access lists")
+        raise
+    finish("old", "A", "case/image")
+    assert os.getxattr("case/image", name) == access_list
+
+    stop("old", "B", "case/image")
+    os.removexattr("case/image", name)
+    finish("old", "B", "case/image")
+    assert name not in os.listxattr("case/image")
+    assert mode_and_owner("case/image") == (0o640, os.geteuid())
+
+
 CASES = [
     partial_result_that_is_damaged_during_a_run,
     folder_that_is_copied_with_hard_links,
     partial_result_that_is_a_link,
     working_folder_that_is_a_link,
     target_that_is_made_private,
+    target_whose_access_list_changes,
 ]
 
 # Only root can give a file to another user.
