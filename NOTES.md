@@ -1,7 +1,7 @@
 # Notes
 
 ## Open questions about the spec
-None.
+- Which permissions should a target get if it's removed while its rebuild is stopped? Today it gets those of any new file, as from a run that starts over, even if the removed one was private.
 
 ## Rules that must always hold
 1. Applying a delta to my old data, with or without runs of zeros, gives me exactly the new data, barring hash collisions.
@@ -14,6 +14,7 @@ None.
 8. A delta that I make never spells out 32 consecutive zeros of my new data, in one literal or across neighboring ones.
 9. The demo's `rebuild` only replaces my target with a file that has the delta's digest as it lies on the disk, unless that file is changed in the last moment, after its last byte is written.
 10. Whatever `rebuild` finds in its working folder, it changes the contents, permissions and owner of no file but my target and its own working files.
+11. However often `rebuild` is stopped, running it again ends with the contents, permissions and owner that an uninterrupted run, begun at that moment, would give. Nobody whom those shut out can open the partial result while that run adds to it.
 
 ## Other rules
 - The old data's short last block is only matched at the very end of the new data.
@@ -31,5 +32,6 @@ None.
 - Carrying on refuses, in this order and before it writes: a damaged checkpoint, old data of another size, more kept bytes than `max_size`, and kept bytes that are missing or wrong. It reads the kept bytes back once, a fetch's size at a time, and never writes them again.
 - A checkpoint doesn't name its delta. Carrying on with another one is only caught as any wrong delta is, by the digest at the latest.
 - The demo's `rebuild` saves a checkpoint every 64 MiB. If its saved progress is refused, or leads to a refused result, it starts over, once. The target appears only when verified, and no working files remain after a success or a refused delta.
-- `rebuild` keeps its working files after a failure of the disk, so that it can carry on. If an earlier run was stopped after it moved the result into place, it checks that the target is a plain file with the delta's digest, and only cleans up.
+- `rebuild` keeps its working files after a failure of the disk, so that it can carry on. If an earlier run was stopped after it moved the result into place, it checks that the target is a plain file with the delta's digest and the permissions that a run would give it, and only cleans up.
 - Rebuilds whose targets are in one folder take turns. A target keeps its permissions, but one that's a symbolic link is replaced by the file.
+- A target keeps its access list as it is when the last run begins. Its other extended attributes are those that it had when the partial result was begun.

@@ -4,12 +4,16 @@ import io
 import rolldelta { Checkpoint, CheckpointError, Interval, PatchError, Patcher }
 import sha256 { Sha256 }
 import streams
-import unix { Process }
+import unix { Metadata, Process }
 
 const digest_size = 32
 const max_checkpoint_size = digest_size + 128
 const result_name = "result"
 const checkpoint_name = "checkpoint"
+const sample_name = "sample"
+
+// Otherwise someone could open the partial result, and still have it open once they're shut out.
+const private_folder_mode = 0o700
 
 type Job {
   old_file: io.File,
@@ -61,14 +65,18 @@ fn Job.carry_on(self) -> Bool {
   if not io.exists(@folder()) { return false }
   folder = @own_folder() else @new_folder()
 
+  // This empty file shows what permissions and owner a run that started over would give its result.
+  folder.remove_tree(sample_name, durable: false)
+  sample = io.create_new("{@folder()}/{sample_name}", replacing: @new_path)
+
   // That run may have been stopped just after it moved the result into place, and a power cut can
   // then leave the file with both names. Starting over would fail if it has replaced the old data.
   if not folder.exists(result_name) or is_at(folder.stat(result_name), @new_path) {
-    return @is_target_verified()
+    return @is_target_finished(sample)
   }
 
   saved = read_checkpoint(folder) else return false
-  result = @reopen_result(folder) else return false
+  result = reopen_result(folder, sample) else return false
   patcher = Patcher.resume(
     saved,
     @old_file.size(),
@@ -94,19 +102,27 @@ fn Job.open_folder(self) -> io.Folder {
   file_details.with_parent(@folder(), (parent, name) => parent.subfolder(name))
 }
 
-// The working folder that's there, unless it's a link or another user's.
+// The working folder that's there, made private, unless it's a link or another user's.
 fn Job.own_folder(self) -> io.Folder? {
   folder = @open_folder() catch io.Error { reason: :link | :not_folder | :denied, .. } {
     return none
   }
 
-  if file_details.metadata_of(folder).user == Process.user() { folder } else { none }
+  found = file_details.metadata_of(folder)
+  if found.user != Process.user() { return none }
+
+  // The set-group-ID bit has to stay, since it decides a new file's group.
+  if found.mode & 0o777 != private_folder_mode {
+    file_details.set_metadata(folder, mode: (found.mode & 0o7000) | private_folder_mode)
+  }
+
+  folder
 }
 
 // An empty working folder, in place of whatever had its name.
 fn Job.new_folder(self) -> io.Folder {
   io.remove_tree(@folder())
-  file_details.make_folder(@folder(), 0o777)
+  file_details.make_folder(@folder(), private_folder_mode)
   @open_folder()
 }
 
@@ -119,16 +135,27 @@ fn read_checkpoint(folder: io.Folder) -> Checkpoint? {
   Checkpoint.read(bytes)
 }
 
-// Opens the partial result, unless writing to it could change a file that isn't this rebuild's.
-fn Job.reopen_result(self, folder: io.Folder) -> io.File? {
+// Opens the partial result, and gives it the sample's permissions and owner. Returns none if it
+// can't have those, or if that could change a file that isn't this rebuild's.
+fn reopen_result(folder: io.Folder, sample: io.File) -> io.File? {
   found = try file_details.metadata_in(folder, result_name)
   if found.kind != :file or found.links != 1 { return none }
 
   // When root runs this, the result belongs to the target's owner from the start.
-  owner = file_details.metadata(@new_path, follow: true)?.user
-  if found.user != Process.user() and found.user != owner { return none }
+  wanted = file_details.metadata_of(sample)
+  if found.user != Process.user() and found.user != wanted.user { return none }
 
-  folder.open_to_write(result_name, create: false)
+  result = folder.open_to_write(result_name, create: false)
+  is_copied = file_details.copy_permissions(sample, result)
+  if is_copied and have_same_access(file_details.metadata_of(result), wanted) {
+    result
+  } else {
+    none
+  }
+}
+
+fn have_same_access(a: Metadata, b: Metadata) -> Bool {
+  a.mode == b.mode and a.user == b.user and a.group == b.group
 }
 
 // Writes the rest of the result, and moves it into place if it has the delta's digest.
@@ -169,9 +196,14 @@ fn Job.complete(
   io.rename(@result_path(), @new_path)
 }
 
-// Whether the target is a plain file with the digest that the delta ends with.
-fn Job.is_target_verified(self) -> Bool {
-  if io.stat_no_follow(@new_path)?.kind != :file { return false }
+// Whether the target is already what a run would leave: a plain file with the sample's permissions
+// and owner, and the digest that the delta ends with.
+fn Job.is_target_finished(self, sample: io.File) -> Bool {
+  found = file_details.metadata(@new_path, follow: false) else return false
+  if found.kind != :file or not have_same_access(found, file_details.metadata_of(sample)) {
+    return false
+  }
+
   at = Size.of(@delta_file.size() - digest_size) else return false
   @delta_file.read_exact(at, digest_size) == digest_of(io.open(@new_path))
 }

@@ -285,7 +285,8 @@ test "whatever is in its working folder, a rebuild finishes and changes no other
   io.make_folders("elsewhere")
   folder: Path = "new.rolldelta-work"
   left = io.open("{folder}/result")
-  name: Path = each(folder, "{folder}/result", "{folder}/checkpoint")
+  name: Path = each(folder, "{folder}/result", "{folder}/checkpoint", "{folder}/sample")
+  if not io.exists(name) { io.save(name, "left by an earlier run") }
   trick = each(Trick.all)
   play(trick, name)
   target = io.open("new")
@@ -294,7 +295,7 @@ test "whatever is in its working folder, a rebuild finishes and changes no other
 
   rebuild("old", "delta", "new", limit, interval)
   expect (files_elsewhere(), state_of(target)) == before
-  if trick == :given_away and name.display() != "new.rolldelta-work/checkpoint" {
+  if trick == :given_away and name.display() is "new.rolldelta-work" | "new.rolldelta-work/result" {
     expect state_of(left) == left_before
   }
 
@@ -431,4 +432,22 @@ test "a target that's already up to date also ends as an uninterrupted run leave
     each(Event.chmod(0o4755), :chown(1, 2)),
     :run_until_power_cut(each(0..12)),
   ])
+}
+
+// Starting over would copy the old bytes that are spoiled here.
+test "it carries on after the target's permissions change, in a folder that nobody else can enter" {
+  set_up()
+  stop_partway()
+  expect access_at("new.rolldelta-work").mode == 0o700
+
+  // An earlier version left the folder open.
+  file_details.chmod("new.rolldelta-work", 0o2775)
+  io.open_to_write("old").write_at(700, [0; 800])
+  io.save_private("new", "an earlier version")
+  Fs.max_file_size = 1200
+  expect rebuild("old", "delta", "new", limit, interval) fails io.Error { reason: :too_large, .. }
+  Fs.max_file_size = 1 << 30
+  expect access_at("new.rolldelta-work").mode == 0o2700
+  rebuild("old", "delta", "new", limit, interval)
+  expect_finished_with(Access { mode: 0o600, user: 0, group: 0 })
 }
