@@ -451,3 +451,28 @@ test "it carries on after the target's permissions change, in a folder that nobo
   rebuild("old", "delta", "new", limit, interval)
   expect_finished_with(Access { mode: 0o600, user: 0, group: 0 })
 }
+
+fn run_as(user: Int) {
+  Fs.user = user
+  Fs.group = user
+  Process.own_user = user
+}
+
+test "an ordinary user's stopped rebuild of a read-only target carries on" {
+  run_as(1)
+  set_up()
+  io.save("new", "an earlier version")
+  file_details.chmod("new", 0o444)
+  Fs.max_file_size = 1200
+  for _ in 0..each(1, 2) {
+    expect rebuild("old", "delta", "new", limit, interval) fails io.Error { reason: :too_large, .. }
+  }
+
+  Fs.max_file_size = 1 << 30
+  expect access_at("new.rolldelta-work/result").mode == 0o444
+
+  // Starting over would copy the old bytes that are spoiled here.
+  io.open_to_write("old").write_at(700, [0; 800])
+  rebuild("old", "delta", "new", limit, interval)
+  expect_finished_with(Access { mode: 0o444, user: 1, group: 1 })
+}
