@@ -385,8 +385,13 @@ fn play_event(event: Event) {
       file_details.make_symlink("delta", "new")
     }
     :remove_target => io.remove("new")
-    :chmod(mode) => if is_plain { file_details.chmod("new", mode | 0o600) }
-    :chown(user, group) => if is_plain { file_details.chown("new", user, group) }
+    :chmod(mode) => if is_plain { file_details.chmod("new", mode) }
+    :chown(user, group) => if is_plain {
+      runner = Fs.user
+      run_as(0)
+      file_details.chown("new", user, group)
+      run_as(runner)
+    }
     :run_until_disk_is_full => {
       allowed = uninterrupted_access()
       Fs.max_file_size = 1200
@@ -414,18 +419,21 @@ fn expect_uninterrupted_outcome(history: [Event]) {
 
 fn expect_finished_with(access: Access) {
   expect io.stat_no_follow("new")?.kind == :file and access_at("new") == access
+  Fs.ignores_modes = true
   expect_finished()
 }
 
 test "whatever happens to the target between runs, it ends as an uninterrupted run leaves it" (
   history: History,
 ) {
+  run_as(each(0, 1))
   set_up()
   expect_uninterrupted_outcome(history)
 }
 
 // With no partial result yet, it looks like a run that has put its result in place.
 test "a target that's already up to date also ends as an uninterrupted run leaves it" {
+  run_as(each(0, 1))
   set_up()
   expect_uninterrupted_outcome([
     :create_target(true),
@@ -475,4 +483,24 @@ test "an ordinary user's stopped rebuild of a read-only target carries on" {
   io.open_to_write("old").write_at(700, [0; 800])
   rebuild("old", "delta", "new", limit, interval)
   expect_finished_with(Access { mode: 0o444, user: 1, group: 1 })
+}
+
+test "no mode of the target keeps a stopped rebuild from finishing" {
+  run_as(1)
+  set_up()
+  expect_uninterrupted_outcome([
+    :create_target(false),
+    :chmod(each(0o000, 0o200, 0o400, 0o555)),
+    :run_until_power_cut(each(0..50)),
+  ])
+}
+
+test "no mode of a working file keeps a stopped rebuild from finishing" {
+  run_as(1)
+  set_up()
+  stop_partway()
+  name: Path = each("new.rolldelta-work/result", "new.rolldelta-work/checkpoint")
+  file_details.chmod(name, each(0..8) << 6)
+  rebuild("old", "delta", "new", limit, interval)
+  expect_finished_with(Access { mode: 0o644, user: 1, group: 1 })
 }
