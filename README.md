@@ -108,7 +108,7 @@ Stop it at any moment, and run it again with the same arguments. It keeps its wo
 
 **It only carries on from its own files.** It refuses progress if the working folder is a link or another user's, if a working file isn't a plain file, or if the partial result has another name, or belongs to neither you nor the target's owner. It then starts over, or fails with the target untouched if it can't clear that folder away.
 
-**The target keeps the permissions and owner that it has when the last run begins,** as far as you may give them to a file, and without any set-ID or sticky bit. Each run gives them to the partial result before it adds to it. Only you can enter the working folder.
+**The target keeps the permissions and owner that it has when the last run begins,** as far as you may give them to a file, and without any set-ID or sticky bit. Each run gives them to the partial result before it adds to it, and a read-only target carries on like any other. Only you can enter the working folder.
 
 ## Your hash and digest
 Both sides have to use the same ones. The strong hash is any named `fn([u8]) -> [u8; n]`. The digest is std's `Sha256`, or a type of yours whose value doesn't depend on how the bytes are divided among calls of `add`:

@@ -126,13 +126,12 @@ fn Job.new_folder(self) -> io.Folder {
   @open_folder()
 }
 
+// Returns none unless it's a file that this user can read, and replace with the next checkpoint.
 fn read_checkpoint(folder: io.Folder) -> Checkpoint? {
-  bytes = folder.read(checkpoint_name, max_checkpoint_size) catch error {
-    if error.reason is :missing | :too_large | :link | :is_folder | :not_file { return none }
-    fail error
-  }
-
-  Checkpoint.read(bytes)
+  found = try file_details.metadata_in(folder, checkpoint_name)
+  if found.kind != :file or found.size > max_checkpoint_size { return none }
+  if found.user != Process.user() or not is_open_to_owner(found) { return none }
+  Checkpoint.read(folder.read(checkpoint_name, max_checkpoint_size))
 }
 
 // Opens the partial result, and gives it the sample's permissions and owner. Returns none if it
@@ -145,6 +144,8 @@ fn reopen_result(folder: io.Folder, sample: io.File) -> io.File? {
   wanted = file_details.metadata_of(sample)
   if found.user != Process.user() and found.user != wanted.user { return none }
 
+  // It has the target's mode, which may be read-only. Once it's open, its mode no longer matters.
+  if not is_open_to_owner(found) { file_details.set_metadata(folder, result_name, mode: 0o600) }
   result = folder.open_to_write(result_name, create: false)
   is_copied = file_details.copy_permissions(sample, result)
   if is_copied and have_same_access(file_details.metadata_of(result), wanted) {
@@ -153,6 +154,8 @@ fn reopen_result(folder: io.Folder, sample: io.File) -> io.File? {
     none
   }
 }
+
+fn is_open_to_owner(file: Metadata) -> Bool { file.mode & 0o600 == 0o600 }
 
 fn have_same_access(a: Metadata, b: Metadata) -> Bool {
   a.mode == b.mode and a.user == b.user and a.group == b.group
@@ -205,7 +208,10 @@ fn Job.is_target_finished(self, sample: io.File) -> Bool {
   }
 
   at = Size.of(@delta_file.size() - digest_size) else return false
-  @delta_file.read_exact(at, digest_size) == digest_of(io.open(@new_path))
+
+  // A target that can't be read isn't the old data, so starting over is safe.
+  target = io.open(@new_path) catch io.Error { reason: :denied, .. } { return false }
+  @delta_file.read_exact(at, digest_size) == digest_of(target)
 }
 
 fn digest_of(file: io.File) -> List<u8> {
