@@ -1,5 +1,6 @@
 #!/usr/bin/env python3
 """Runs the built demo's `rebuild` on a real disk, while things happen to its files."""
+import collections
 import errno
 import filecmp
 import hashlib
@@ -17,6 +18,8 @@ import zlib
 MIB = 1 << 20
 LIMIT = "8000000000"
 OTHER_USER = 4321
+
+Cost = collections.namedtuple("Cost", "seconds written_mib")
 
 
 def demo(*args):
@@ -46,16 +49,30 @@ def command(base, version, target):
     return ["./demo", "rebuild", base, f"{version}.delta", target, LIMIT]
 
 
+def measure(args):
+    """Returns the processor time that it took, and how many whole MiB it wrote."""
+    with subprocess.Popen(args) as process:
+        os.waitid(os.P_PID, process.pid, os.WEXITED | os.WNOWAIT)
+        with open(f"/proc/{process.pid}/io") as file:
+            written = int(dict(line.split(":") for line in file)["wchar"])
+        before = os.times()
+    after = os.times()
+    assert process.returncode == 0
+    seconds = after.children_user + after.children_system - before.children_user - before.children_system
+    return Cost(seconds, written // MIB)
+
+
 def finish(base, version, target):
-    subprocess.run(command(base, version, target), check=True)
+    cost = measure(command(base, version, target))
     assert not os.path.islink(target) and are_equal(version, target)
     assert not os.path.lexists(f"{target}.rolldelta-work")
+    return cost
 
 
-def stop(base, version, target):
-    """A limit on the size of files cuts it off between its first two checkpoints."""
+def stop(base, version, target, size=80 * MIB):
+    """A limit on the size of files cuts it off, by default between its first two checkpoints."""
     def limit_file_size():
-        resource.setrlimit(resource.RLIMIT_FSIZE, (80 * MIB, 80 * MIB))
+        resource.setrlimit(resource.RLIMIT_FSIZE, (size, size))
         resource.setrlimit(resource.RLIMIT_CORE, (0, 0))
 
     run = subprocess.run(command(base, version, target), preexec_fn=limit_file_size, capture_output=True)
@@ -186,6 +203,31 @@ def target_whose_access_list_changes():
     assert mode_and_owner("case/image") == (0o640, os.geteuid())
 
 
+def read_only_target():
+    """Modes don't bind root, so demo/rebuild.tests has this as an ordinary user."""
+    with open("case/image", "wb"):
+        os.chmod("case/image", 0o444)
+    stop("old", "A", "case/image")
+    stop("old", "A", "case/image")
+    assert finish("old", "A", "case/image").written_mib == 192
+    assert mode_and_owner("case/image") == (0o444, os.geteuid())
+
+
+def records_that_are_padded_with_zeros():
+    """It compares processor time, since a sync waits for whatever else is using the disk."""
+    with open("case/empty", "wb"), open("case/records", "wb") as file:
+        file.writelines(b"name%08d" % number + bytes(52) for number in range(4_194_304))
+    demo("sign", "case/empty", "case/signature")
+    demo("diff", "case/signature", "case/records", "case/records.delta")
+    patch = ["./demo", "patch", "case/empty", "case/records.delta", "case/image", LIMIT]
+    patching = min(measure(patch).seconds for _ in range(3))
+    rebuilding = min(finish("case/empty", "case/records", "case/image").seconds for _ in range(3))
+    assert rebuilding < 3 * patching, (rebuilding, patching)
+
+    stop("case/empty", "case/records", "case/image", size=144 * MIB)
+    assert finish("case/empty", "case/records", "case/image").written_mib == 128
+
+
 CASES = [
     partial_result_that_is_damaged_during_a_run,
     folder_that_is_copied_with_hard_links,
@@ -193,6 +235,8 @@ CASES = [
     working_folder_that_is_a_link,
     target_that_is_made_private,
     target_whose_access_list_changes,
+    read_only_target,
+    records_that_are_padded_with_zeros,
 ]
 
 # Only root can give a file to another user.
