@@ -1,5 +1,6 @@
 import random
 import system { FakeDisk }
+import unix { FakeProcess }
 import server/scenarios
 
 fn make_delta() {
@@ -58,4 +59,52 @@ test "two rebuilds of one target take turns" with scenarios {
     write_inputs()
     scenarios.check_concurrent("rebuild old delta new 22", "rebuild old delta new 21")
   })
+}
+
+type ShortSize = u8 where 1 <= it <= 64
+type ShortInstruction = copy_old(ShortSize) | literal(ShortSize) | zeros(ShortSize)
+type Pattern = List<ShortInstruction> where 1 <= it.size <= 4
+
+// Repeats the pattern up to about 10,000 bytes of new data, and returns that data.
+fn save_delta_of(pattern: Pattern) -> List<u8> {
+  io.save("old", [1; 64])
+  var delta = copy "RDD1".bytes, new = List<u8>()
+  while new.size < 10_000 {
+    for instruction in pattern {
+      (encoded, bytes) = match instruction {
+        :copy_old(size) => (concat([[1, 0, size]]), List.filled(size, u8(1)))
+        :literal(size) => (concat([[2, size], List.filled(size, u8(2))]), List.filled(size, u8(2)))
+        :zeros(size) => (concat([[3, size]]), List.filled(size, u8(0)))
+      }
+
+      delta.extend(encoded)
+      new.extend(bytes)
+    }
+  }
+
+  io.save("delta", concat([delta, [0, 32], sha256.sha256(new)]))
+  new
+}
+
+fn disk_calls() -> Int {
+  Disk.write_at.calls.size
+    + Disk.read_at.calls.size
+    + Disk.read_at_yielding.calls.size
+    + Disk.size.calls.size
+    + Disk.stat_file.calls.size
+}
+
+test "however short the instructions are, rebuild calls the disk about as often as patch" (
+  pattern: Pattern,
+) with Fs, Disk, FileInfo, FileControl = FakeDisk.new(), Process = FakeProcess {} {
+  new = save_delta_of(pattern)
+  at_start = disk_calls()
+  patch("old", "delta", "patched", new.size)
+  by_patch = disk_calls() - at_start
+  rebuild("old", "delta", "rebuilt", new.size, interval: 4000)
+  by_rebuild = disk_calls() - at_start - by_patch
+  expect io.read("rebuilt") == new
+
+  // The rest are for the working folder, two checkpoints and the read of the result.
+  expect by_rebuild <= by_patch + 50
 }
