@@ -8,6 +8,7 @@ import unix { Metadata, Process }
 
 const digest_size = 32
 const max_checkpoint_size = digest_size + 128
+const write_size = 1 << 16
 const result_name = "result"
 const checkpoint_name = "checkpoint"
 const sample_name = "sample"
@@ -169,7 +170,7 @@ fn Job.complete(
   take result: io.File,
   delta_position: Size,
 ) {
-  var delta_end = streams.Tail.new(digest_size)
+  var delta_end = streams.Tail.new(digest_size), unwritten = List<u8>()
   @delta_file.read_with(at: delta_position, chunk => {
     delta_end.add(chunk)
     patcher.push_with_checkpoints(
@@ -177,9 +178,13 @@ fn Job.complete(
       @interval,
       (offset, size) => @old_file.read_exact(offset, size),
       output => match output {
-        :new_data(bytes) => result.add(bytes)
+        :new_data(bytes) => {
+          unwritten.extend(bytes)
+          if unwritten.size >= write_size { flush(edit unwritten, result) }
+        }
         :checkpoint(bytes) => {
           // The result goes first, or a power cut could lose bytes that the checkpoint counts on.
+          flush(edit unwritten, result)
           result.sync()
           folder.save(checkpoint_name, bytes)
         }
@@ -188,6 +193,7 @@ fn Job.complete(
   })
 
   patcher.finish()
+  flush(edit unwritten, result)
   result.sync()
 
   // The Patcher has only checked what it handed out, and anything may have happened to the file.
@@ -197,6 +203,13 @@ fn Job.complete(
 
   result.close()
   io.rename(@result_path(), @new_path)
+}
+
+// This adds at the file's real end, so a cut or an addition by another program spoils the digest.
+// A `file_changes.Writer` keeps its own position, and could write over that unnoticed.
+fn flush(edit unwritten: List<u8>, result: io.File) {
+  result.add(unwritten)
+  unwritten.clear()
 }
 
 // Whether the target is already what a run would leave: a plain file with the sample's permissions
