@@ -66,15 +66,17 @@ fn Job.carry_on(self) -> Bool {
   if not io.exists(@folder()) { return false }
   folder = @own_folder() else @new_folder()
 
+  // A power cut just after the result was moved into place can leave it with both names. In a
+  // folder such as /tmp, `create_new` would then refuse the target.
+  if is_at(folder.stat(result_name), @new_path) { folder.remove(result_name) }
+
   // This empty file shows what permissions and owner a run that started over would give its result.
   folder.remove_tree(sample_name, durable: false)
   sample = io.create_new("{@folder()}/{sample_name}", replacing: @new_path)
 
-  // That run may have been stopped just after it moved the result into place, and a power cut can
-  // then leave the file with both names. Starting over would fail if it has replaced the old data.
-  if not folder.exists(result_name) or is_at(folder.stat(result_name), @new_path) {
-    return @is_target_finished(sample)
-  }
+  // If the result is already in place, it may have replaced the old data, and starting over would
+  // fail.
+  if not folder.exists(result_name) { return @is_target_finished(sample) }
 
   saved = read_checkpoint(folder) else return false
   result = reopen_result(folder, sample) else return false

@@ -319,6 +319,7 @@ test "a run that was stopped after it put its result in place only cleans up" {
   set_up()
   io.save("old", new_data())
   io.make_folders("old.rolldelta-work")
+  file_details.chmod("/here", each(0o755, 0o1777))
   if each(false, true) {
     file_details.make_hard_link("old", "old.rolldelta-work/result")
   }
