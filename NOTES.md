@@ -35,3 +35,4 @@
 - `rebuild` keeps its working files after a failure of the disk, so that it can carry on. If an earlier run was stopped after it moved the result into place, it checks that the target is a plain file with the delta's digest and the permissions that a run would give it, and only cleans up.
 - Rebuilds whose targets are in one folder take turns. A target keeps its permissions, but one that's a symbolic link is replaced by the file.
 - A target keeps its access list as it is when the last run begins. Its other extended attributes are those that it had when the partial result was begun.
+- On a disk that gives your files another owner, as a FAT or NFS mount may, the working folder counts as another user's, so `rebuild` always starts over.

@@ -128,7 +128,7 @@ QuickDigest is Digest {
 ## Sizes and speed
 A block is 1 byte to 16 MiB. Each takes 9 + n bytes in a signature, and about 24 + n in a Differ's memory, which also buffers two blocks and 64 KiB, and has room for a literal of that size. A Signer keeps less than a block, and a Patcher one fetch.
 
-On one core of a Xeon, with SHA-256 and 2 GiB files, the demo signs and patches at about 900 MB/s in 13 MB of memory. It diffs in about 30 MB, at 550 MB/s where the data is unchanged and 185 MB/s where nothing matches.
+On one core of a Xeon, with SHA-256 and 2 GiB files, the demo signs and patches at about 900 MB/s in 13 MB of memory. It diffs in about 30 MB, at 550 MB/s where the data is unchanged and 185 MB/s where nothing matches. However short a delta's instructions are, `rebuild` takes about as long as `patch`, plus its syncs and one more read of the result.
 
 ## What's proved
 [proved.stet](proved.stet) has the laws about whole streams, and [proved_checkpoints.stet](proved_checkpoints.stet) those about carrying on.
@@ -152,7 +152,7 @@ On one core of a Xeon, with SHA-256 and 2 GiB files, the demo signs and patches 
 ### Where the proofs stop
 - **With a digest of your own, don't take the six rules in bold as proved.** They're proved for `Sha256`. Five of them also hold for a digest that defines the optional `value_after` and keeps its claims, in [core/digest.stet](core/digest.stet). `QuickDigest` above doesn't define it. That carrying on gives the uninterrupted result is proved for `Sha256` alone.
 - The proofs are checked for strong hashes of 32 bytes, as SHA-256's are, and for sample sizes of 1, 3 and 16 bytes. They suppose that your own functions return, and that std keeps its claims.
-- Which result or error a Patcher gives is proved for data in memory, where the old data doesn't change and no fetch or write fails. The demo's use of files is only tested, and [REVIEWS.md](REVIEWS.md) has the bugs that were found in it.
+- Which result or error a Patcher gives is proved for data in memory, where the old data doesn't change and no fetch or write fails. The demo's use of files is only tested.
 - Nothing is proved of speed, of how well a hash or a digest resists collisions, or of how small a delta is. Data on which the rolling checksum keeps colliding, such as a large table of bit parities, can be sent again in full. And if the old data has a block of zeros, empty space is sent as copies of it and not as a run, so 512 MiB can cost about 1 MB.
 
 ## What's only tested
@@ -161,6 +161,8 @@ On one core of a Xeon, with SHA-256 and 2 GiB files, the demo signs and patches 
 - With a real digest, a wrong base or a damaged delta is refused unless it gives the new data, as a base does whose wrong part is never copied.
 - Each checkpoint is handed out exactly at its multiple, and is the same bytes whatever the chunks and fetches are. Kept bytes are read back only once, and each refusal has the error in the table above.
 - The demo's `rebuild` finishes after a simulated power cut at each of its writes, a kill or a failing disk, and two runs at once take turns.
+- On a simulated disk, `rebuild` refuses a partial result that's damaged during a run, and changes no other file when a working file is a link or another user's. After generated histories of stops and changes to the target, it ends as an uninterrupted run does. An ordinary user's rebuild is only tested there.
+- test/rebuild.py runs cases of those kinds on a real disk, with images of 256 MiB. It also checks that on zero-padded records `rebuild` takes less than three times the processor time of `patch`.
 - test/large.py runs the demo on an image of over 4 GiB, on one that grew by 512 MiB of zeros, and on a signature that's meant to stall it. It also kills a `rebuild` of 256 MiB, inside a copy and inside a run, and counts what the next run writes.
 - test/importer.py proves and runs a program that imports the package with its own hash and digest.
 

@@ -1,4 +1,5 @@
 # Reviews
+The five bugs below have since been fixed. The points for the owner to decide stay as built.
 
 ## 2027-01-06, at 045261d
 Two bugs, both in the demo's `rebuild`, which README.md offers as the way to survive a cut. I found none in the package itself.
