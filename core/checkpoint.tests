@@ -1,13 +1,13 @@
 // Lays a checkpoint out as README.md does, with a CRC that matches whatever the numbers are.
-fn forged(numbers: [u64], digest: [u8]) -> List<u8> {
+fn laid_out(numbers: [u64], digest: [u8]) -> List<u8> {
   body = concat(["RDC1", numbers.flat_map(number => number.le_bytes().list()), digest])
   concat([body, crc.crc32(0, body).le_bytes()])
 }
 
 test "a checkpoint has the documented layout" {
-  expect encode(5, 7, 16, :copy_old(6, 9), "abc") == forged([5, 7, 16, 1, 6, 9, 3], "abc")
-  expect encode(15, 12, 16, :literal(3), "") == forged([15, 12, 16, 2, 0, 3, 0], "")
-  expect encode(15, 12, 16, :zeros(3), "") == forged([15, 12, 16, 3, 0, 3, 0], "")
+  expect encode(5, 7, 16, :copy_old(6, 9), "abc") == laid_out([5, 7, 16, 1, 6, 9, 3], "abc")
+  expect encode(15, 12, 16, :literal(3), "") == laid_out([15, 12, 16, 2, 0, 3, 0], "")
+  expect encode(15, 12, 16, :zeros(3), "") == laid_out([15, 12, 16, 3, 0, 3, 0], "")
 }
 
 test "a checkpoint is read as it was written" (
@@ -39,8 +39,8 @@ test "a checkpoint that's cut short, lengthened or has a byte changed is refused
 test "a number that's out of range is refused, even if the CRC matches" {
   var numbers: List<u64> = [5, 7, 16, 1, 6, 9, 3]
   numbers[each(0..7)] = each((u64(1) << 56) + 1, u64.max_value())
-  expect Checkpoint.read(forged(numbers, "abc")) fails :damaged
-  expect Checkpoint.read(forged([15, 12, 16, 2, 1, 3, 0], "")) fails :damaged
-  expect Checkpoint.read(forged([15, 12, 16, 3, 1, 3, 0], "")) fails :damaged
-  expect Checkpoint.read(forged([15, 12, 16, 4, 0, 3, 0], "")) fails :damaged
+  expect Checkpoint.read(laid_out(numbers, "abc")) fails :damaged
+  expect Checkpoint.read(laid_out([15, 12, 16, 2, 1, 3, 0], "")) fails :damaged
+  expect Checkpoint.read(laid_out([15, 12, 16, 3, 1, 3, 0], "")) fails :damaged
+  expect Checkpoint.read(laid_out([15, 12, 16, 4, 0, 3, 0], "")) fails :damaged
 }

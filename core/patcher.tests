@@ -1,3 +1,4 @@
+import ../tests/common { DiskError }
 import ./helpers { Verbatim, cut }
 
 const digits: [u8] = "0123456789"
@@ -6,6 +7,8 @@ const digits: [u8] = "0123456789"
 const sample: List<u8> = concat(["RDD1", [1, 2, 3], [2, 2], "ab", [1, 7, 3], [0, 8], "234ab789"])
 
 fn fetch_digits(offset: Size, size: Size) -> List<u8>? { copy digits[offset..offset + size] }
+
+fn failing_fetch(_offset: Size, _size: Size) -> List<u8>? { fail DiskError {} }
 
 fn discard(_bytes: [u8]) {}
 
@@ -126,10 +129,6 @@ test "a fetch that returns too little, too much or nothing stops the rebuild" {
   expect written == 0
   expect patcher.finish() fails :bad_fetch
 }
-
-data DiskError {}
-
-fn failing_fetch(_offset: Size, _size: Size) -> List<u8>? { fail DiskError {} }
 
 test "a failed fetch is passed on, and the rebuild can't go on" {
   var patcher = Patcher.new(10, Verbatim {})

@@ -57,8 +57,8 @@ test "the strong hash tells apart windows that have the same checksum" {
 }
 
 test "a false alarm jumps an eighth of a block" {
-  zeros = [u8(0); 80]
-  forged = Block<32> { checksum: checksum.of_window(zeros), hash: [0; 32] }
-  signature = Signature.new(sha256.sha256, 80, 80, [forged])
-  expect search(signature, zeros) == Found { skipped: 10, number: none }
+  window = [u8(0); 80]
+  impostor = Block<32> { checksum: checksum.of_window(window), hash: [0; 32] }
+  signature = Signature.new(sha256.sha256, 80, 80, [impostor])
+  expect search(signature, window) == Found { skipped: 10, number: none }
 }

@@ -52,10 +52,10 @@ test "a malformed signature is refused" {
   expect read_chunks([encoded[..], [0]]) fails :damaged
 }
 
-fn zeros(_bytes: [u8]) -> [u8; 2] { [0, 0] }
+fn constant_hash(_bytes: [u8]) -> [u8; 2] { [0, 0] }
 
 test "a signature from another hash function is refused" {
-  var same_size = SignatureReader.new(zeros), longer = SignatureReader.new(sha256.sha256)
+  var same_size = SignatureReader.new(constant_hash), longer = SignatureReader.new(sha256.sha256)
   expect same_size.push(signed("abcde", 3)) fails :other_hash
   expect longer.push(signed("abcde", 3)) fails :other_hash
 }

@@ -2,14 +2,13 @@
 import crc
 import rolldelta { Checkpoint, CheckpointError, Digest, Interval, Output, PatchError, Patcher }
 import sha256 { Sha256 }
+import ./common { DiskError, diffed }
 
 const base: [u8] = "ABCDEFGHIJKLMNOP"
 const new_data: [u8] = "ABCDEFGHIJKLxyz123MNOP"
 
 // For `new_data`, that's a copy of 12, a literal of 6, a copy of 4 and the digest.
-fn delta_for(new: [u8]) -> List<u8> {
-  rolldelta.diff(rolldelta.sign(base, sha256.sha256, 4), new, sha256.sha256, Sha256.new())
-}
+fn delta_for(new: [u8]) -> List<u8> { diffed(base, new, 4) }
 
 // What a caller sees of one run.
 data Run {
@@ -102,8 +101,6 @@ test "empty copies and literals add no checkpoint, and don't move one" {
   seen = run(fresh(), delta, 4)
   expect seen.error is none and seen.checkpoints.map(numbers) == [(4, 9)]
 }
-
-data DiskError {}
 
 test "a failed save is passed on, and the rebuild can't go on" {
   delta = delta_for(new_data)

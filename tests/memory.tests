@@ -1,10 +1,10 @@
 // Each test would exceed its memory limit if the package kept more than it has to.
 import leb128
-import random
-import rolldelta { Checkpoint, Differ, Digest, Patcher, SignatureReader, Signer }
+import rolldelta { Checkpoint, Digest, Patcher, SignatureReader, Signer }
 import sha256 { Sha256 }
 import sim
 import tasks
+import ./common { differ_for, noise, zeros }
 
 const memory_limit = 1 << 20
 const chunk_size = 1 << 14
@@ -25,10 +25,7 @@ ByteCount is Digest {
   fn value(self) -> List<u8> { @count.le_bytes().list() }
 }
 
-fn noise(seed: Int, size: Int) -> List<u8> {
-  var rng = random.new(seed)
-  rng.bytes(size)
-}
+fn fetch_zeros(_offset: Size, size: Size) -> List<u8>? { zeros(size) }
 
 test "the limit stops work that keeps all that it's given" {
   sim.allow_panics(1)
@@ -69,9 +66,7 @@ test "a Differ keeps neither the data nor its delta" {
   base = noise(1, chunk_size)
   (chunk, least_size) = each((base, chunk_count), (noise(2, chunk_size), total_size))
   delta_size = within_limit(() => {
-    var reader = SignatureReader.new(first_byte)
-    reader.push(rolldelta.sign(base, first_byte))
-    var differ = Differ.new(reader.finish(), ByteCount {}), size = 0
+    var differ = differ_for(first_byte, ByteCount {}, base), size = 0
     for _ in 0..chunk_count { size += differ.push(chunk).size }
     size + differ.finish().size
   })
@@ -82,9 +77,7 @@ test "a Differ keeps neither the data nor its delta" {
 test "a Differ doesn't keep a stretch of zeros" {
   set_time_limit(120s)
   _ = within_limit(() => {
-    var reader = SignatureReader.new(first_byte)
-    reader.push(rolldelta.sign([], first_byte))
-    var differ = Differ.new(reader.finish(), ByteCount {}), delta = List<u8>()
+    var differ = differ_for(first_byte, ByteCount {}, []), delta = List<u8>()
     for _ in 0..chunk_count { delta += differ.push([0; chunk_size]) }
     expect delta + differ.finish()
       == concat(["RDD1", [3, 0x80, 0x80, 0x80, 4], [0, 8], u64(total_size).le_bytes()])
@@ -101,12 +94,12 @@ test "a Patcher keeps neither a long copy nor a long literal" {
       chunk = if step == 0 {
         concat(["RDD1", [1, 0], size_as_varint, [2], size_as_varint])
       } else if step <= chunk_count {
-        List.filled(chunk_size, u8(0))
+        zeros(chunk_size)
       } else {
         concat([[0, 8], u64(2 * total_size).le_bytes()])
       }
 
-      patcher.push(chunk, (_, count) => List.filled(count, u8(0)), bytes => size += bytes.size)
+      patcher.push(chunk, fetch_zeros, bytes => size += bytes.size)
     }
 
     patcher.finish()
@@ -133,14 +126,14 @@ test "a Patcher keeps neither its checkpoints nor the bytes that it reads back" 
   delta = concat(["RDD1", [1, 0], [0x80, 0x80, 0x80, 4], [0, 8], u64(total_size).le_bytes()])
   written = within_limit(() => {
     var patcher = Patcher.new(total_size, ByteCount {}), saved = List<u8>(), size = 0
-    patcher.push_with_checkpoints(delta, 256, zeros, output => match output {
+    patcher.push_with_checkpoints(delta, 256, fetch_zeros, output => match output {
       :new_data(bytes) => size += bytes.size
       :checkpoint(bytes) => if size < total_size { saved = bytes }
     })
 
     checkpoint = Checkpoint.read(saved)
-    var resumed = Patcher.resume(checkpoint, total_size, ByteCount {}, zeros), added = 0
-    resumed.push(delta[checkpoint.delta_position..], zeros, bytes => added += bytes.size)
+    var resumed = Patcher.resume(checkpoint, total_size, ByteCount {}, fetch_zeros), added = 0
+    resumed.push(delta[checkpoint.delta_position..], fetch_zeros, bytes => added += bytes.size)
     resumed.finish()
     added
   })
@@ -148,11 +141,9 @@ test "a Patcher keeps neither its checkpoints nor the bytes that it reads back" 
   expect written == 256
 }
 
-fn zeros(_offset: Size, size: Size) -> List<u8>? { List.filled(size, u8(0)) }
-
 // 256 MiB of old data, in which each fetch of the default size is different.
 fn large_range(offset: Size, size: Size) -> List<u8>? {
-  var bytes = List.filled(size, u8(0))
+  var bytes = zeros(size)
   bytes[..8].copy_from(u64(offset).le_bytes())
   bytes
 }
@@ -230,7 +221,7 @@ test "whatever a delta describes, patch returns it if it fits, and else stops at
 ) {
   (delta, size) = delta_with(parts)
   max_size = min(each(Int(limit), size, max(size - 1, 0)), memory_limit / 8)
-  base = List.filled(1 << 16, u8(0))
+  base = zeros(1 << 16)
   _ = within_limit(() => {
     if size <= max_size {
       expect rolldelta.patch(base, delta, ByteCount {}, max_size).size == size

@@ -1,21 +1,8 @@
 // These use the package as a program that imports it does.
-import random
-import rolldelta { Differ, Digest, SignatureReader }
+import rolldelta { Digest }
 import sha256 { Sha256 }
 import xxh
-
-fn delta_of(base: [u8], new: [u8], block_size: Int) -> List<u8> {
-  rolldelta.diff(rolldelta.sign(base, sha256.sha256, block_size), new, sha256.sha256, Sha256.new())
-}
-
-fn patched(base: [u8], delta: [u8]) -> List<u8> {
-  rolldelta.patch(base, delta, Sha256.new(), max_size: 1 << 20)
-}
-
-fn noise(seed: Int, size: Int) -> List<u8> {
-  var rng = random.new(seed)
-  rng.bytes(size)
-}
+import ./common { differ_for, diffed, diffed_by, noise, patched, zeros }
 
 type Edit = keep(u8, u8) | insert(List<u8>) | zeros(u8)
 
@@ -24,16 +11,16 @@ test "a delta rebuilds the new data" (start: [u8], edits: [Edit], size: u8) {
   new = edits.flat_map(edit_made => match edit_made {
     :keep(offset, count) => base[Int(offset) % base.size..].first_items(count).list()
     :insert(bytes) => bytes
-    :zeros(count) => List.filled(count, u8(0))
+    :zeros(count) => zeros(count)
   })
 
-  expect patched(base, delta_of(base, new, Int(size) % 40 + 1)) == new
+  expect patched(base, diffed(base, new, Int(size) % 40 + 1)) == new
 }
 
 test "either side may be empty or shorter than a block" {
   base = each("", "a", "abcd", "abcde")
   new = each("", "a", "e", "abcd", "abcde", "eabcd")
-  expect patched(base, delta_of(base, new, each(1, 4, 4096))) == new.bytes
+  expect patched(base, diffed(base, new, each(1, 4, 4096))) == new.bytes
 }
 
 test "only the edges of a change are sent again" {
@@ -47,7 +34,7 @@ test "only the edges of a change are sent again" {
     else => (base[12_345..] + base[..12_345], 0, 2)
   }
 
-  delta = delta_of(base, new, 256)
+  delta = diffed(base, new, 256)
   expect patched(base, delta) == new
   expect delta.size <= added_size + edges * 256 + 64
 }
@@ -56,19 +43,17 @@ test "chunks don't change a delta that spans several batches" {
   set_time_limit(120s)
   base = noise(1, 150_000)
   new = base[70_001..] + noise(2, 70_000) + base[..70_001]
-  var reader = SignatureReader.new(sha256.sha256)
-  reader.push(rolldelta.sign(base, sha256.sha256))
-  var differ = Differ.new(reader.finish(), Sha256.new()), delta = List<u8>()
+  var differ = differ_for(sha256.sha256, Sha256.new(), base), delta = List<u8>()
   for chunk in new.chunks(each(7, 4096, 73_727)) { delta += differ.push(chunk) }
   delta += differ.finish()
-  expect delta == delta_of(base, new, 4096)
+  expect delta == diffed(base, new, 4096)
   expect patched(base, delta) == new
 }
 
 test "a damaged delta or base is refused, or else gives the new data" (at: u16, flip: u8) {
   base = noise(1, 500)
   new = base[200..] + noise(2, 20) + base[..100]
-  delta = delta_of(base, new, 32)
+  delta = diffed(base, new, 32)
   var wrong_base = copy base, wrong_delta = copy delta
   wrong_base[Int(at) % base.size] ^= flip
   wrong_delta[Int(at) % delta.size] ^= flip
@@ -83,7 +68,7 @@ fn useless_hash(_bytes: [u8]) -> [u8; 1] { [0] }
 test "a collision of both block hashes is caught by the digest" {
   base = List.filled_by(1024, i => u8(u32(i).count_ones() % 2))
   new = base.map(bit => 1 - bit)  // This has the same rolling checksum.
-  delta = rolldelta.diff(rolldelta.sign(base, useless_hash, 1024), new, useless_hash, Sha256.new())
+  delta = diffed_by(useless_hash, Sha256.new(), base, new, 1024)
   expect patched(base, delta) fails :digest_mismatch
 }
 
@@ -99,7 +84,7 @@ fn quick_hash(bytes: [u8]) -> [u8; 8] { xxh.xxh64(bytes).le_bytes() }
 test "the user supplies the hash and the digest" {
   base = noise(1, 1000)
   new = base[100..] + base[..100]
-  delta = rolldelta.diff(rolldelta.sign(base, quick_hash, 50), new, quick_hash, QuickDigest {})
+  delta = diffed_by(quick_hash, QuickDigest {}, base, new, 50)
   expect delta.size < 30
   expect rolldelta.patch(base, delta, QuickDigest {}) == new
   expect rolldelta.patch(base, delta, Sha256.new()) fails :digest_mismatch

@@ -1,13 +1,7 @@
 // Runs of zeros, as a program that imports the package sees them.
-import random
 import rolldelta { Patcher }
 import sha256 { Sha256 }
-
-fn zeros(count: Size) -> List<u8> { List.filled(count, u8(0)) }
-
-fn patched(base: [u8], delta: [u8]) -> List<u8> {
-  rolldelta.patch(base, delta, Sha256.new(), max_size: 1 << 20)
-}
+import ./common { diffed, noise, patched, zeros }
 
 // The header and the end take 38 bytes.
 fn framed(instructions: [u8], new: [u8]) -> List<u8> {
@@ -15,8 +9,7 @@ fn framed(instructions: [u8], new: [u8]) -> List<u8> {
 }
 
 fn expect_delta(base: [u8], new: [u8], instructions: [u8], size: Int, block_size: Int = 4) {
-  signature = rolldelta.sign(base, sha256.sha256, block_size)
-  delta = rolldelta.diff(signature, new, sha256.sha256, Sha256.new())
+  delta = diffed(base, new, block_size)
   expect delta == framed(instructions, new)
   expect delta.size == size
   expect patched(base, delta) == new
@@ -58,8 +51,7 @@ test "zeros are still copied where the old data has them" {
 }
 
 test "a stretch that spans several batches is one run" {
-  var rng = random.new(1)
-  base = rng.bytes(65_536)
+  base = noise(1, 65_536)
   instructions = concat([[1, 0, 0x80, 0x80, 4], [3, 0xe0, 0xa7, 0x12]])
   expect_delta(base, base + zeros(300_000), instructions, 47, block_size: 4096)
 }
