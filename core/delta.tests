@@ -1,3 +1,5 @@
+import ../tests/handmade { delta_end, delta_with, instructions }
+
 test "an instruction reads back, but not before its last byte" (instruction: Instruction) {
   var bytes = List<u8>()
   put(edit bytes, instruction)
@@ -32,12 +34,12 @@ test "a writer joins only the copies that touch, with nothing between them" {
   writer.add_unmatched("hi")
   writer.add_copy(300, 301)
   writer.add_copy(7, 9)
-  expect writer.finish("sum")
-    == concat([[1, 0, 0xac, 2], [2, 2], "hi", [1, 0xac, 2, 1], [1, 7, 2], [0, 3], "sum"])
+  rest = instructions([:copy_old(0, 300), :literal("hi".bytes), :copy_old(300, 1), :copy_old(7, 2)])
+  expect writer.finish("sum") == rest + delta_end("sum")
 }
 
 test "a stretch of zeros that no run can hold is divided" {
   var writer = Writer { ..Writer.new(), open_zeros: (1 << 56) - 1 }
   writer.add_unmatched([0; 41])
-  expect writer.finish("") == concat(["RDD1", [3], [0x80; 8], [1], [3, 40], [0, 0]])
+  expect writer.finish("") == delta_with([:zeros(1 << 56), :zeros(40)], "")
 }

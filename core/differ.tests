@@ -1,5 +1,6 @@
 import leb128
 import sha256
+import ../tests/handmade { delta_with, instructions }
 import ./helpers { SmallBlockSize, Verbatim, cut }
 import ./signature_reader { SignatureReader }
 import ./signer { Signer }
@@ -21,25 +22,19 @@ fn delta_of(base: [u8], chunks: [[u8]], block_size: Int, spare: Int) -> List<u8>
 }
 
 test "a delta has copies, literals and the digest" {
-  expect delta_of("abcdefgh", ["-abcdef+gh".bytes], 3, 99)
-    == concat(["RDD1", [2, 1], "-", [1, 0, 6], [2, 1], "+", [1, 6, 2], [0, 10], "-abcdef+gh"])
+  new = "-abcdef+gh".bytes
+  expect delta_of("abcdefgh", [new], 3, 99)
+    == delta_with([:literal("-".bytes), :copy_old(0, 6), :literal("+".bytes), :copy_old(6, 2)], new)
 }
 
 test "a literal at the end isn't cut where the last window starts" {
   expect delta_of("abc", ["abc12345".bytes], 3, 99)
-    == concat(["RDD1", [1, 0, 3], [2, 5], "12345", [0, 8], "abc12345"])
+    == delta_with([:copy_old(0, 3), :literal("12345".bytes)], "abc12345")
 }
 
 test "unchanged data is one copy, even if its blocks repeat" (start: [u8], size: SmallBlockSize) {
   bytes = concat([start, [0; 30], start])
-  expect delta_of(bytes, [bytes], size, 5)
-    == concat(["RDD1", [1, 0], varint(bytes.size), [0], varint(bytes.size), bytes])
-}
-
-fn varint(number: Int) -> List<u8> {
-  var bytes = List<u8>()
-  leb128.put(edit bytes, u64(number))
-  bytes
+  expect delta_of(bytes, [bytes], size, 5) == delta_with([:copy_old(0, bytes.size)], bytes)
 }
 
 // Where one byte of the new data comes from.
@@ -92,10 +87,10 @@ fn decoded(bytes: [u8]) -> (List<Source>, List<u8>) {
 // With three letters, blocks often repeat and match by chance.
 type Letter = u8 where it < 3
 type Letters = List<Letter>
-type Part = reuse(u8, u8) | insert(Letters)
+type Edit = reuse(u8, u8) | insert(Letters)
 
-fn edited(base: [u8], parts: [Part]) -> List<u8> {
-  parts.flat_map(part => match part {
+fn edited(base: [u8], edits: [Edit]) -> List<u8> {
+  edits.flat_map(change => match change {
     :reuse(start, size) => base[Int(start) % (base.size + 1)..].first_items(size).list()
     :insert(letters) => letters.map(letter => u8(letter))
   })
@@ -103,12 +98,12 @@ fn edited(base: [u8], parts: [Part]) -> List<u8> {
 
 test "a delta copies what the slow model copies" (
   letters: Letters,
-  parts: [Part],
+  edits: [Edit],
   block_size: SmallBlockSize,
   spare: u8,
 ) {
   base = letters.map(letter => u8(letter))
-  new = edited(base, parts)
+  new = edited(base, edits)
   expect decoded(delta_of(base, [new], block_size, spare % 20))
     == (model(base, new, block_size), new)
 }
@@ -116,14 +111,14 @@ test "a delta copies what the slow model copies" (
 // Each piece is some of the old data or new letters, and then zeros.
 test "a delta has the slow model's runs, in any chunks" (
   letters: Letters,
-  pieces: [(Part, u8)],
+  pieces: [(Edit, u8)],
   block_size: SmallBlockSize,
   spare: u8,
   sizes: [u8],
 ) {
   base = letters.map(letter => u8(letter))
-  new = pieces.first_items(8).flat_map(((part, choice)) => {
-    edited(base, [part]) + List.filled([0, 1, 16, 30, 31, 32, 33, 70][choice % 8], u8(0))
+  new = pieces.first_items(8).flat_map(((change, choice)) => {
+    edited(base, [change]) + List.filled([0, 1, 16, 30, 31, 32, 33, 70][choice % 8], u8(0))
   })
 
   whole = delta_of(base, [new], block_size, spare)
@@ -140,26 +135,26 @@ test "wherever a batch ends, 32 zeros are a run and 31 aren't" {
 // are 0, as on a disk, where a match at the wrong offset can hide a block that's far from a change.
 test "less than a block is sent again for each edge of a change" (
   noise: [u8],
-  parts: [Part],
+  edits: [Edit],
   block_size: SmallBlockSize,
   spare: u8,
 ) {
   base = noise.flat_map(byte => List.filled(byte % 32, u8(0)) + [byte])
-  added_size = edited([], parts).size
-  edge_count = 2 * parts.count(part => part is :reuse(_, _))
-  (sources, _) = decoded(delta_of(base, [edited(base, parts)], block_size, spare % 20))
+  added_size = edited([], edits).size
+  edge_count = 2 * edits.count(change => change is :reuse(_, _))
+  (sources, _) = decoded(delta_of(base, [edited(base, edits)], block_size, spare % 20))
   expect sources.count(source => source is not :old_byte(_))
     <= added_size + edge_count * (block_size - 1)
 }
 
 test "chunks don't change a delta" (
   letters: Letters,
-  parts: [Part],
+  edits: [Edit],
   sizes: [u8],
   block_size: SmallBlockSize,
 ) {
   base = letters.map(letter => u8(letter))
-  new = edited(base, parts)
+  new = edited(base, edits)
   whole = delta_of(base, [new], block_size, 7)
   expect delta_of(base, cut(new, sizes), block_size, 7) == whole
   expect delta_of(base, new.chunks(1).list(), block_size, 7) == whole
@@ -168,7 +163,7 @@ test "chunks don't change a delta" (
 test "a full batch is returned by the push that fills it, apart from a copy that may grow" {
   var differ = Differ.with_batch_size(signature_of("abcdef", 3), Verbatim {}, 6)
   expect differ.push("12345") == "RDD1".bytes
-  expect differ.push("6") == concat([[2, 4], "1234"])
-  expect differ.push("abc-") == concat([[2, 2], "56"])
-  expect differ.push("-----") == concat([[1, 0, 3], [2, 4], "----"])
+  expect differ.push("6") == instructions([:literal("1234".bytes)])
+  expect differ.push("abc-") == instructions([:literal("56".bytes)])
+  expect differ.push("-----") == instructions([:copy_old(0, 3), :literal("----".bytes)])
 }

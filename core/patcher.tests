@@ -1,10 +1,12 @@
 import ../tests/common { DiskError }
+import ../tests/handmade { delta_end, delta_start, delta_with, varint }
 import ./helpers { Verbatim, cut }
 
 const digits: [u8] = "0123456789"
 
 // Copies "234", adds "ab", copies "789", and ends with the Verbatim digest.
-const sample: List<u8> = concat(["RDD1", [1, 2, 3], [2, 2], "ab", [1, 7, 3], [0, 8], "234ab789"])
+const sample: List<u8> =
+  delta_with([:copy_old(2, 3), :literal("ab".bytes), :copy_old(7, 3)], "234ab789")
 
 fn fetch_digits(offset: Size, size: Size) -> List<u8>? { copy digits[offset..offset + size] }
 
@@ -29,12 +31,12 @@ test "copies and literals are written in order, in any chunks" (sizes: [u8]) {
 }
 
 test "empty copies and literals add nothing" {
-  expect rebuilt(digits, [concat(["RDD1", [1, 10, 0], [2, 0], [0, 0]])]).is_empty()
+  expect rebuilt(digits, [delta_with([:copy_old(10, 0), :literal([])], "")]).is_empty()
 }
 
 test "a long copy is fetched in pieces" {
   var patcher = Patcher.new(10, Verbatim {}, max_fetch: 4), ranges = List<(Size, Size)>()
-  patcher.push(concat(["RDD1", [1, 1, 9]]), (offset, size) => {
+  patcher.push(delta_start([:copy_old(1, 9)]), (offset, size) => {
     ranges.push((offset, size))
     fetch_digits(offset, size)
   }, discard)
@@ -55,13 +57,13 @@ test "write is never given more than max_size, in any chunks" (sizes: [u8]) {
 
 test "a copy that's too large is refused before any of it is fetched" {
   var patcher = Patcher.new(10, Verbatim {}, max_fetch: 2, max_size: 9)
-  whole_base = concat(["RDD1", [1, 0, 10]])
+  whole_base = delta_start([:copy_old(0, 10)])
   expect patcher.push(whole_base, failing_fetch, discard) fails PatchError.too_large
 }
 
 test "runs may be empty, short or side by side, and fetch nothing" (sizes: [u8]) {
   new = concat([[0; 5], "a", [0; 130]])
-  bytes = concat(["RDD1", [3, 0], [3, 3], [3, 2], [2, 1], "a", [3, 0x82, 1], [0, 0x88, 1], new])
+  bytes = delta_with([:zeros(0), :zeros(3), :zeros(2), :literal("a".bytes), :zeros(130)], new)
   var patcher = Patcher.new(10, Verbatim {}), output = List<u8>()
   for chunk in cut(bytes, sizes.map(size => size % 6)) {
     patcher.push(chunk, failing_fetch, piece => output.extend(piece))
@@ -71,22 +73,22 @@ test "runs may be empty, short or side by side, and fetch nothing" (sizes: [u8])
   expect output == new
 }
 
-// The size of each write.
-fn pieces_of(instruction: [u8], max_fetch: FetchSize) -> List<Int> {
+// The size of each write, for a run of `size` zeros.
+fn pieces_of(size: Size, max_fetch: FetchSize) -> List<Int> {
   var patcher = Patcher.new(0, Verbatim {}, max_fetch, max_size: 1 << 18), sizes = List<Int>()
-  patcher.push(concat(["RDD1", instruction]), failing_fetch, bytes => sizes.push(bytes.size))
+  patcher.push(delta_start([:zeros(size)]), failing_fetch, bytes => sizes.push(bytes.size))
   sizes
 }
 
 test "a run is written in pieces of at most a fetch, and at most 64 KiB" {
-  expect pieces_of([3, 0], 4).is_empty()
-  expect pieces_of([3, 9], 4) == [4, 4, 1]
-  expect pieces_of([3, 0x81, 0x80, 8], 1 << 56) == [65_536, 65_536, 1]
+  expect pieces_of(0, 4).is_empty()
+  expect pieces_of(9, 4) == [4, 4, 1]
+  expect pieces_of(2 * 65_536 + 1, 1 << 56) == [65_536, 65_536, 1]
 }
 
 test "a run that's too large is refused before any of it is written" {
   var patcher = Patcher.new(0, Verbatim {}, max_fetch: 2, max_size: 9), written = 0
-  runs = concat(["RDD1", [3, 4], [3, 6]])
+  runs = delta_start([:zeros(4), :zeros(6)])
   expect patcher.push(runs, fetch_digits, bytes => written += bytes.size) fails :too_large
   expect written == 4
 }
@@ -112,14 +114,14 @@ test "a delta with any bit flipped is refused" {
 }
 
 test "a malformed delta is refused" {
-  largest = concat([[0xff; 7], [0x7f]])
+  largest = (1 << 56) - 1
   expect rebuilt(digits, ["RDS1".bytes]) fails :not_a_delta
   expect rebuilt(digits, [concat(["RDD1", [4]])]) fails :damaged
   expect rebuilt(digits, [sample + [0]]) fails :damaged
-  expect rebuilt(digits, [concat(["RDD1", [1], largest, largest])]) fails :outside_old_data
-  expect rebuilt(digits, [concat(["RDD1", [2], largest, "ab"])]) fails :truncated
-  expect rebuilt(digits, [concat(["RDD1", [0], largest])]) fails :digest_mismatch
-  expect rebuilt(digits, [concat(["RDD1", [3], [0xff; 4], "D"])]) fails :too_large
+  expect rebuilt(digits, [delta_start([:copy_old(largest, largest)])]) fails :outside_old_data
+  expect rebuilt(digits, [concat(["RDD1", [2], varint(largest), "ab"])]) fails :truncated
+  expect rebuilt(digits, [concat(["RDD1", [0], varint(largest)])]) fails :digest_mismatch
+  expect rebuilt(digits, [delta_start([:zeros(18_522_046_463)])]) fails :too_large
 }
 
 test "a fetch that returns too little, too much or nothing stops the rebuild" {
@@ -147,8 +149,8 @@ test "a rebuild can't succeed after a failed write" {
 
 test "a rebuild can't succeed after a failed write of zeros" {
   var patcher = Patcher.new(0, Verbatim {})
-  run = concat(["RDD1", [3, 1]])
+  run = delta_start([:zeros(1)])
   expect patcher.push(run, fetch_digits, _ => fail DiskError {}) fails DiskError {}
-  expect patcher.push([0, 1, 0], fetch_digits, discard) fails :interrupted
+  expect patcher.push(delta_end([0]), fetch_digits, discard) fails :interrupted
   expect patcher.finish() fails :interrupted
 }

@@ -3,6 +3,7 @@ import crc
 import rolldelta { Checkpoint, CheckpointError, Digest, Interval, Output, PatchError, Patcher }
 import sha256 { Sha256 }
 import ./common { DiskError, diffed }
+import ./handmade { Part, delta_with, sha256_delta }
 
 const base: [u8] = "ABCDEFGHIJKLMNOP"
 const new_data: [u8] = "ABCDEFGHIJKLxyz123MNOP"
@@ -97,7 +98,7 @@ test "a literal that passes max_size has the same checkpoints, whole or cut" {
 }
 
 test "empty copies and literals add no checkpoint, and don't move one" {
-  delta = concat(["RDD1", [2, 0], [1, 0, 4], [1, 4, 0], [2, 0], [0, 32], sha256.sha256("ABCD")])
+  delta = sha256_delta([:literal([]), :copy_old(0, 4), :copy_old(4, 0), :literal([])], "ABCD")
   seen = run(fresh(), delta, 4)
   expect seen.error is none and seen.checkpoints.map(numbers) == [(4, 9)]
 }
@@ -160,7 +161,7 @@ test "a rebuild carries on from inside a copy, with another interval" {
 const padded: List<u8> = concat(["ABCD", [0; 41], "MNOP"])
 
 fn padded_delta() -> List<u8> {
-  concat(["RDD1", [1, 0, 4], [3, 41], [3, 0], [1, 12, 4], [0, 32], sha256.sha256(padded)])
+  sha256_delta([:copy_old(0, 4), :zeros(41), :zeros(0), :copy_old(12, 4)], padded)
 }
 
 test "a rebuild carries on from inside a run, and from its end" {
@@ -254,45 +255,41 @@ Tail is Digest {
 }
 
 type Small = Int where 1 <= it <= 9
-type Part = copy_old(offset: Small, size: Small) | literal(size: Small) | zeros(size: u8) | empty
+type Piece = copy_old(offset: Small, size: Small) | literal(size: Small) | zeros(size: u8) | empty
 type Fault = none_at_all | cut(u8) | flip(u8, u8) | extra_byte | low_limit(u8)
 
 // How one run is made, and which of its checkpoints the next one carries on from.
 data Attempt { interval: Small, chunk_size: Small, max_fetch: Small, choice: u8 }
 
-// Returns a delta for a Tail digest. A copy may reach past the end of `base`.
-fn delta_with(parts: [Part], digest_size: Size) -> List<u8> {
-  var delta = copy "RDD1".bytes, result = List<u8>()
-  for part in parts.first_items(10) {
-    match part {
-      :copy_old(offset, size) => {
-        delta.extend([1, u8(offset), u8(size)])
-        result.extend(base[offset..].first_items(size))
-      }
-      :literal(size) => {
-        bytes = List.filled_by(size, i => u8(result.size + i))
-        delta += concat([[2, u8(size)], bytes])
-        result += bytes
-      }
-      :zeros(size) => {
-        delta.extend([3, size % 10])
-        result.grow_by(size % 10, 0)
-      }
-      :empty => delta.extend([2, 0])
-    }
+// A copy may reach past the end of `base`. A literal counts up from `position` in the new data.
+fn Piece.part(self, position: Size) -> Part {
+  match self {
+    :copy_old(offset, size) => :copy_old(offset, size)
+    :literal(size) => :literal(List.filled_by(size, i => u8(position + i)))
+    :zeros(size) => :zeros(size % 10)
+    :empty => :literal([])
+  }
+}
+
+// Returns a delta that ends with a Tail digest.
+fn tail_delta(pieces: [Piece], digest_size: Size) -> List<u8> {
+  var parts = List<Part>(), result = List<u8>()
+  for piece in pieces.first_items(10) {
+    part = piece.part(result.size)
+    result += part.new_data(base)
+    parts.push(part)
   }
 
-  digest = result.last_items(digest_size)
-  concat([delta, [0, u8(digest.size)], digest])
+  delta_with(parts, result.last_items(digest_size))
 }
 
 test "however often a rebuild is cut off, it ends as it would have" (
-  parts: [Part],
+  pieces: [Piece],
   fault: Fault,
   attempts: [Attempt],
 ) {
   most = each(0, 1, 100)
-  var delta = delta_with(parts, most), max_size = 1000
+  var delta = tail_delta(pieces, most), max_size = 1000
   match fault {
     :none_at_all => {}
     :cut(at) => delta.truncate(Int(at) % delta.size)

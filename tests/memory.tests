@@ -1,10 +1,10 @@
 // Each test would exceed its memory limit if the package kept more than it has to.
-import leb128
 import rolldelta { Checkpoint, Digest, Patcher, SignatureReader, Signer }
 import sha256 { Sha256 }
 import sim
 import tasks
 import ./common { differ_for, noise, zeros }
+import ./handmade { Part, delta_end, delta_start, delta_with, varint }
 
 const memory_limit = 1 << 20
 const chunk_size = 1 << 14
@@ -24,6 +24,9 @@ ByteCount is Digest {
   fn add(edit self, bytes: [u8]) { @count += u64(bytes.size) }
   fn value(self) -> List<u8> { @count.le_bytes().list() }
 }
+
+// The ByteCount of `size` bytes.
+fn count_of(size: Size) -> List<u8> { u64(size).le_bytes().list() }
 
 fn fetch_zeros(_offset: Size, size: Size) -> List<u8>? { zeros(size) }
 
@@ -79,24 +82,23 @@ test "a Differ doesn't keep a stretch of zeros" {
   _ = within_limit(() => {
     var differ = differ_for(first_byte, ByteCount {}, []), delta = List<u8>()
     for _ in 0..chunk_count { delta += differ.push([0; chunk_size]) }
-    expect delta + differ.finish()
-      == concat(["RDD1", [3, 0x80, 0x80, 0x80, 4], [0, 8], u64(total_size).le_bytes()])
+    expect delta + differ.finish() == delta_with([:zeros(total_size)], count_of(total_size))
     0
   })
 }
 
 test "a Patcher keeps neither a long copy nor a long literal" {
   set_time_limit(120s)
-  size_as_varint: [u8] = [0x80, 0x80, 0x80, 4]
+  literal_start = concat([[2], varint(total_size)])
   written = within_limit(() => {
     var patcher = Patcher.new(total_size, ByteCount {}), size = 0
     for step in 0..chunk_count + 2 {
       chunk = if step == 0 {
-        concat(["RDD1", [1, 0], size_as_varint, [2], size_as_varint])
+        delta_start([:copy_old(0, total_size)]) + literal_start
       } else if step <= chunk_count {
         zeros(chunk_size)
       } else {
-        concat([[0, 8], u64(2 * total_size).le_bytes()])
+        delta_end(count_of(2 * total_size))
       }
 
       patcher.push(chunk, fetch_zeros, bytes => size += bytes.size)
@@ -110,7 +112,7 @@ test "a Patcher keeps neither a long copy nor a long literal" {
 }
 
 test "a Patcher doesn't keep a long run, even if it may fetch that much" {
-  delta = concat(["RDD1", [3, 0x80, 0x80, 0x80, 4], [0, 8], u64(total_size).le_bytes()])
+  delta = delta_with([:zeros(total_size)], count_of(total_size))
   written = within_limit(() => {
     var patcher = Patcher.new(0, ByteCount {}, max_fetch: total_size), size = 0
     patcher.push(delta, (_, _) => none, bytes => size += bytes.size)
@@ -123,7 +125,7 @@ test "a Patcher doesn't keep a long run, even if it may fetch that much" {
 
 test "a Patcher keeps neither its checkpoints nor the bytes that it reads back" {
   set_time_limit(120s)
-  delta = concat(["RDD1", [1, 0], [0x80, 0x80, 0x80, 4], [0, 8], u64(total_size).le_bytes()])
+  delta = delta_with([:copy_old(0, total_size)], count_of(total_size))
   written = within_limit(() => {
     var patcher = Patcher.new(total_size, ByteCount {}), saved = List<u8>(), size = 0
     patcher.push_with_checkpoints(delta, 256, fetch_zeros, output => match output {
@@ -153,7 +155,7 @@ test "a copy of 256 MiB carries on from its third checkpoint, under the same lim
   mib = 1 << 20
   var digest = Sha256.new()
   for offset in 0..256 * mib by 1 << 16 { digest.add(large_range(offset, 1 << 16) else []) }
-  delta = concat(["RDD1", [1, 0], [0x80, 0x80, 0x80, 0x80, 1], [0, 32], digest.digest()])
+  delta = delta_with([:copy_old(0, 256 * mib)], digest.digest())
 
   var patcher = Patcher.new(256 * mib, Sha256.new()), saved = List<Checkpoint>()
   patcher.push_with_checkpoints(delta, 64 * mib, large_range, output => {
@@ -178,48 +180,39 @@ test "a copy of 256 MiB carries on from its third checkpoint, under the same lim
 }
 
 test "patch refuses a short delta that describes more than max_size" {
-  whole_base: [u8] = [1, 0, 0x80, 0x80, 1]
-  delta = concat(["RDD1", List.filled(chunk_count, whole_base).join(""), [0, 8], [0; 8]])
+  delta = delta_with(List.filled(chunk_count, Part.copy_old(0, chunk_size)), count_of(0))
   _ = within_limit(() => {
     expect rolldelta.patch([0; chunk_size], delta, ByteCount {}, max_size: 100_000) fails :too_large
     0
   })
 }
 
-type Part = copies(size: u16, count: u8) | literal(size: u8) | zeros(size: u32)
+// A stretch of new data that may be far larger than its instructions. Its copies fit in 64 KiB of
+// old data.
+type Stretch = copies(size: u16, count: u8) | literal(size: u8) | zeros(size: u32)
 
-// Returns a delta against any 64 KiB of old data, and the size of what it describes.
-fn delta_with(parts: [Part]) -> (List<u8>, Int) {
-  var delta = copy "RDD1".bytes, total = 0
-  for part in parts {
-    match part {
-      :copies(size, count) => for _ in 0..Int(count) {
-        delta.extend([1, 0])
-        leb128.put(edit delta, size)
-        total += size
-      }
-      :literal(size) => {
-        delta.push(2)
-        leb128.put(edit delta, size)
-        delta.grow_by(size, 0)
-        total += size
-      }
-      :zeros(size) => {
-        delta.push(3)
-        leb128.put(edit delta, size)
-        total += size
-      }
-    }
+fn Stretch.parts(self) -> List<Part> {
+  match self {
+    :copies(size, count) => List.filled(count, Part.copy_old(0, size))
+    :literal(size) => [:literal(zeros(size))]
+    :zeros(size) => [:zeros(size)]
   }
+}
 
-  (concat([delta, [0, 8], u64(total).le_bytes()]), total)
+fn Stretch.size(self) -> Int {
+  match self {
+    :copies(size, count) => Int(size) * count
+    :literal(size) => size
+    :zeros(size) => size
+  }
 }
 
 test "whatever a delta describes, patch returns it if it fits, and else stops at max_size" (
-  parts: [Part],
+  stretches: [Stretch],
   limit: u16,
 ) {
-  (delta, size) = delta_with(parts)
+  size = stretches.sum(stretch => stretch.size())
+  delta = delta_with(stretches.flat_map(stretch => stretch.parts()), count_of(size))
   max_size = min(each(Int(limit), size, max(size - 1, 0)), memory_limit / 8)
   base = zeros(1 << 16)
   _ = within_limit(() => {
