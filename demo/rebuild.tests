@@ -1,57 +1,26 @@
 import file_details
-import random
 import system { FakeDisk }
 import unix { FakeProcess }
+import ./helpers {
+  Access, delta_for, expect_finished, forbid_starting_over, new_data, old_data, run,
+  runs_out_of_room, set_up, stop_partway,
+}
 
 with Fs, Disk, FileInfo, FileControl = FakeDisk.new(), Process = FakeProcess {}
-
-const interval = 500
-const limit = 10_000
-
-fn old_data() -> List<u8> {
-  var rng = random.new(1)
-  rng.bytes(1500)
-}
-
-fn new_data() -> List<u8> { concat([old_data()[700..], [7; 300], old_data()[..700]]) }
-
-fn delta_for(new: [u8]) -> List<u8> {
-  rolldelta.diff(rolldelta.sign(old_data(), sha256.sha256, 100), new, sha256.sha256, Sha256.new())
-}
-
-fn set_up() {
-  io.save("old", old_data())
-  io.save("delta", delta_for(new_data()))
-}
-
-// The disk fills up after the second checkpoint.
-fn stop_partway() {
-  Fs.max_file_size = 1200
-  expect rebuild("old", "delta", "new", limit, interval) fails io.Error { .. }
-  Fs.max_file_size = 1 << 30
-  expect not io.exists("new")
-  expect Checkpoint.read(io.read("new.rolldelta-work/checkpoint")).kept_size == 1000
-}
-
-fn expect_finished() {
-  expect io.read("new") == new_data()
-  expect io.list_names(".") == ["delta", "new", "old"]
-}
 
 test "a rebuild leaves the target, with the permissions that it had, and no working files" {
   set_up()
   io.save_private("new", "an earlier version")
-  rebuild("old", "delta", "new", limit, interval)
+  run()
   expect_finished()
   expect file_details.metadata("new", follow: false)?.mode == 0o600
 }
 
-// Starting over would copy the old bytes that are spoiled here.
 test "a second run carries on from the last checkpoint" {
   set_up()
   stop_partway()
-  io.open_to_write("old").write_at(700, [0; 800])
-  rebuild("old", "delta", "new", limit, interval)
+  forbid_starting_over()
+  run()
   expect_finished()
 }
 
@@ -66,7 +35,7 @@ test "it starts over if its progress is refused" {
     else => io.remove(file)
   }
 
-  rebuild("old", "delta", "new", limit, interval)
+  run()
   expect_finished()
 }
 
@@ -75,7 +44,7 @@ test "it starts over if its progress is from another delta" {
   io.save("delta", delta_for(each(old_data(), List.filled(1500, u8(9)))))
   stop_partway()
   set_up()
-  rebuild("old", "delta", "new", limit, interval)
+  run()
   expect_finished()
 }
 
@@ -85,13 +54,13 @@ test "a refused delta leaves the target as it was, and no working files" {
   io.save("new", "an earlier version")
   delta = io.read("delta")
   (given, max_size, error) = each(
-    (delta[..delta.size - 1].list(), limit, PatchError.truncated),
-    (concat([delta[..delta.size - 32], [0; 32]]), limit, PatchError.digest_mismatch),
+    (delta[..delta.size - 1].list(), 10_000, PatchError.truncated),
+    (concat([delta[..delta.size - 32], [0; 32]]), 10_000, PatchError.digest_mismatch),
     (delta, 900, PatchError.too_large),
   )
 
   io.save("delta", given)
-  expect rebuild("old", "delta", "new", max_size, interval) fails PatchError(e) and e == error
+  expect run(max_size: max_size) fails PatchError(e) and e == error
   expect io.read("new") == "an earlier version".bytes
   expect io.list_names(".") == ["delta", "new", "old"]
 }
@@ -103,7 +72,7 @@ test "after a power cut at any moment, the progress is sound and a second run fi
   changes = each(0..=60)
   Disk.power_loss_after = changes
   was_cut = {
-    rebuild("old", "delta", target, limit, interval)
+    run(target)
     false
   } catch io.Error(_) {
     true
@@ -124,7 +93,7 @@ test "after a power cut at any moment, the progress is sound and a second run fi
   // Once the working files are gone too, there's nothing left to do.
   if io.exists(folder) or not io.exists(target) or io.read(target) != new_data() {
     expect was_cut
-    rebuild("old", "delta", target, limit, interval)
+    run(target)
   }
 
   expect io.read(target) == new_data()
@@ -170,15 +139,11 @@ Meddler is Disk {
 test "an update in place fails and keeps the old data if its partial result is damaged" {
   set_up()
   with Disk = Meddler { size: 1000, damage: each(Damage.cut(0), :flip(0)) } {
-    expect rebuild("old", "delta", "old", limit, interval) fails io.Error {
-      path: "old.rolldelta-work/result",
-      reason: :changed,
-      ..,
-    }
+    expect run("old") fails io.Error { path: "old.rolldelta-work/result", reason: :changed, .. }
   }
 
   expect io.read("old") == old_data()
-  rebuild("old", "delta", "old", limit, interval)
+  run("old")
   expect io.read("old") == new_data()
   expect io.list_names(".") == ["delta", "old"]
 }
@@ -190,22 +155,16 @@ test "no damage to the partial result during a run reaches the target" (at: Plac
   new = each(new_data(), concat([old_data()[..100], [0; 1700]]))
   set_up()
   io.save("delta", delta_for(new))
-  if each(false, true) {
-    Fs.max_file_size = 700
-    expect rebuild("old", "delta", "old", limit, interval) fails io.Error { .. }
-    Fs.max_file_size = 1 << 30
-  }
-
+  if each(false, true) { expect runs_out_of_room("old", room: 700) }
   with Disk = Meddler {
     size: each(1000, 1500, new.size),
     damage: each(Damage.cut(at), :lengthen(at + 1), :flip(at), :remove, :replace),
   } {
-    expect rebuild("old", "delta", "old", limit, interval) fails io.Error(error)
-      and error.path.starts_with("old.rolldelta-work/result")
+    expect run("old") fails io.Error(error) and error.path.starts_with("old.rolldelta-work/result")
   }
 
   expect io.read("old") == old_data()
-  rebuild("old", "delta", "old", limit, interval)
+  run("old")
   expect io.read("old") == new
   expect io.list_names(".") == ["delta", "old"]
 }
@@ -215,7 +174,7 @@ test "a partial result that has another name isn't written to" {
   stop_partway()
   file_details.make_hard_link("new.rolldelta-work/result", "snapshot")
   before = io.read("snapshot")
-  rebuild("old", "delta", "new", limit, interval)
+  run()
   expect io.read("snapshot") == before
   io.remove("snapshot")
   expect_finished()
@@ -257,24 +216,22 @@ fn play(trick: Trick, name: Path) {
   }
 }
 
-data Access { mode: Int, user: Int, group: Int }
-
-fn access_of(file: io.File) -> Access {
-  found = file_details.metadata_of(file)
-  Access { mode: found.mode, user: found.user, group: found.group }
-}
-
 fn access_at(path: Path) -> Access {
-  found = file_details.metadata(path, follow: false) else panic("there's no {path.display()}")
-  Access { mode: found.mode, user: found.user, group: found.group }
+  Access.of(file_details.metadata(path, follow: false) else panic("there's no {path.display()}"))
 }
 
-fn state_of(file: io.File) -> (List<u8>, Access) { (file.read_all(), access_of(file)) }
+fn state_of(file: io.File) -> (List<u8>, Access) {
+  (file.read_all(), Access.of(file_details.metadata_of(file)))
+}
 
 fn files_elsewhere() -> List<(Text, List<u8>, Access)> {
   io.walk("elsewhere", enter: _ => true).map(entry => {
     file = io.open(entry.path)
-    (entry.name, if entry.stat.kind == :file { file.read_all() } else { [] }, access_of(file))
+    (
+      entry.name,
+      if entry.stat.kind == :file { file.read_all() } else { [] },
+      Access.of(file_details.metadata_of(file)),
+    )
   })
 }
 
@@ -293,7 +250,7 @@ test "whatever is in its working folder, a rebuild finishes and changes no other
   before = (files_elsewhere(), state_of(target))
   left_before = state_of(left)
 
-  rebuild("old", "delta", "new", limit, interval)
+  run()
   expect (files_elsewhere(), state_of(target)) == before
   if trick == :given_away and name.display() is "new.rolldelta-work" | "new.rolldelta-work/result" {
     expect state_of(left) == left_before
@@ -310,7 +267,7 @@ test "a working folder that can't be cleared away leaves the target as it was" {
   io.save("new", "an earlier version")
   file_details.chown("new.rolldelta-work", 4321, 4321)
   Fs.denied = ["new.rolldelta-work/result"]
-  expect rebuild("old", "delta", "new", limit, interval) fails io.Error { reason: :denied, .. }
+  expect run() fails io.Error { reason: :denied, .. }
   expect io.read("new") == "an earlier version".bytes
 }
 
@@ -325,7 +282,7 @@ test "a run that was stopped after it put its result in place only cleans up" {
   }
 
   if each(false, true) { file_details.chown("old.rolldelta-work", 4321, 4321) }
-  rebuild("old", "delta", "old", limit, interval)
+  run("old")
   expect io.read("old") == new_data()
   expect io.list_names(".") == ["delta", "old"]
 }
@@ -335,7 +292,7 @@ test "a link to the new data isn't taken for a result that's in place" {
   io.make_folders("new.rolldelta-work")
   io.save("new.rolldelta-work/result", new_data())
   file_details.make_symlink("new.rolldelta-work/result", "new")
-  rebuild("old", "delta", "new", limit, interval)
+  run()
   expect_finished()
 }
 
@@ -345,7 +302,7 @@ test "a target that's made private while its rebuild is stopped stays private" {
   io.save_private("new", "an earlier version")
   owner = each(0, 4321)
   file_details.chown("new", owner, owner)
-  rebuild("old", "delta", "new", limit, interval)
+  run()
   expect_finished()
   expect access_at("new") == Access { mode: 0o600, user: owner, group: owner }
 }
@@ -368,7 +325,7 @@ type History = List<Event> where it.size <= 8
 // What a run that began now, and wasn't stopped, would give the target.
 fn uninterrupted_access() -> Access {
   if io.exists("new") { file_details.make_hard_link("new", "twin") }
-  rebuild("old", "delta", "twin", limit, interval)
+  run("twin")
   access = access_at("twin")
   io.remove("twin")
   access
@@ -395,16 +352,11 @@ fn play_event(event: Event) {
     }
     :run_until_disk_is_full => {
       allowed = uninterrupted_access()
-      Fs.max_file_size = 1200
-      rebuild("old", "delta", "new", limit, interval) catch io.Error { reason: :too_large, .. } {
-        expect access_at("new.rolldelta-work/result") == allowed
-      }
-
-      Fs.max_file_size = 1 << 30
+      if runs_out_of_room() { expect access_at("new.rolldelta-work/result") == allowed }
     }
     :run_until_power_cut(changes) => {
       Disk.power_loss_after = changes
-      rebuild("old", "delta", "new", limit, interval) catch io.Error(_) {}
+      run() catch io.Error(_) {}
       Disk.restart(changes)
       Disk.power_loss_after = -1
     }
@@ -414,7 +366,7 @@ fn play_event(event: Event) {
 fn expect_uninterrupted_outcome(history: [Event]) {
   for event in history { play_event(event) }
   expected = uninterrupted_access()
-  rebuild("old", "delta", "new", limit, interval)
+  run()
   expect_finished_with(expected)
 }
 
@@ -443,7 +395,6 @@ test "a target that's already up to date also ends as an uninterrupted run leave
   ])
 }
 
-// Starting over would copy the old bytes that are spoiled here.
 test "it carries on after the target's permissions change, in a folder that nobody else can enter" {
   set_up()
   stop_partway()
@@ -451,13 +402,11 @@ test "it carries on after the target's permissions change, in a folder that nobo
 
   // An earlier version left the folder open.
   file_details.chmod("new.rolldelta-work", 0o2775)
-  io.open_to_write("old").write_at(700, [0; 800])
+  forbid_starting_over()
   io.save_private("new", "an earlier version")
-  Fs.max_file_size = 1200
-  expect rebuild("old", "delta", "new", limit, interval) fails io.Error { reason: :too_large, .. }
-  Fs.max_file_size = 1 << 30
+  expect runs_out_of_room()
   expect access_at("new.rolldelta-work").mode == 0o2700
-  rebuild("old", "delta", "new", limit, interval)
+  run()
   expect_finished_with(Access { mode: 0o600, user: 0, group: 0 })
 }
 
@@ -472,17 +421,11 @@ test "an ordinary user's stopped rebuild of a read-only target carries on" {
   set_up()
   io.save("new", "an earlier version")
   file_details.chmod("new", 0o444)
-  Fs.max_file_size = 1200
-  for _ in 0..each(1, 2) {
-    expect rebuild("old", "delta", "new", limit, interval) fails io.Error { reason: :too_large, .. }
-  }
-
-  Fs.max_file_size = 1 << 30
+  for _ in 0..each(1, 2) { expect runs_out_of_room() }
   expect access_at("new.rolldelta-work/result").mode == 0o444
 
-  // Starting over would copy the old bytes that are spoiled here.
-  io.open_to_write("old").write_at(700, [0; 800])
-  rebuild("old", "delta", "new", limit, interval)
+  forbid_starting_over()
+  run()
   expect_finished_with(Access { mode: 0o444, user: 1, group: 1 })
 }
 
@@ -502,6 +445,6 @@ test "no mode of a working file keeps a stopped rebuild from finishing" {
   stop_partway()
   name: Path = each("new.rolldelta-work/result", "new.rolldelta-work/checkpoint")
   file_details.chmod(name, each(0..8) << 6)
-  rebuild("old", "delta", "new", limit, interval)
+  run()
   expect_finished_with(Access { mode: 0o644, user: 1, group: 1 })
 }
