@@ -1,15 +1,53 @@
-import random
 import system { FakeDisk }
 import unix { FakeProcess }
 import server/scenarios
+import ../tests/common { diffed, noise }
+import ../tests/handmade { Part, delta_with, sha256_delta }
 
 fn make_delta() {
-  var rng = random.new(1)
-  base = rng.bytes(20_000)
+  base = noise(1, 20_000)
   io.save("old", base)
   io.save("new", concat([base[..9000], "a change", base[9000..]]))
   sign("old", "signature")
   diff("signature", "new", "delta")
+}
+
+// The files for a scenario, which runs the demo as a command.
+fn write_inputs() {
+  scenarios.write_file("old", "ABCDEFGHIJKLMNOP")
+  scenarios.write_file("delta", diffed("ABCDEFGHIJKLMNOP", "ABCDEFGHIJKLxyz123MNOP", 4))
+}
+
+type ShortSize = u8 where 1 <= it <= 64
+type ShortInstruction = copy_old(ShortSize) | literal(ShortSize) | zeros(ShortSize)
+type Pattern = List<ShortInstruction> where 1 <= it.size <= 4
+
+fn ShortInstruction.part(self) -> Part {
+  match self {
+    :copy_old(size) => :copy_old(0, size)
+    :literal(size) => :literal(List.filled(size, u8(2)))
+    :zeros(size) => :zeros(size)
+  }
+}
+
+// Repeats the pattern up to about 10,000 bytes of new data, and returns that data.
+fn save_delta_of(pattern: Pattern) -> List<u8> {
+  base = [u8(1); 64]
+  parts = pattern.map(instruction => instruction.part())
+  once = parts.flat_map(part => part.new_data(base))
+  count = Int(10_000).ceil_div(once.size)
+  new = once.repeat(count)
+  io.save("old", base)
+  io.save("delta", sha256_delta(parts.repeat(count), new))
+  new
+}
+
+fn disk_calls() -> Int {
+  Disk.write_at.calls.size
+    + Disk.read_at.calls.size
+    + Disk.read_at_yielding.calls.size
+    + Disk.size.calls.size
+    + Disk.stat_file.calls.size
 }
 
 test "a file is brought up to date in place, with a small delta"
@@ -31,17 +69,9 @@ test "a wrong base leaves the file as it was"
 test "a short delta can't make patch write more than its limit"
     with Fs, Disk, FileInfo, FileControl = FakeDisk.new() {
   io.save("old", [0; 1 << 14])
-  whole_base: [u8] = [1, 0, 0x80, 0x80, 1]
-  io.save("delta", concat(["RDD1", List.filled(16, whole_base).join(""), [0, 32], [0; 32]]))
+  io.save("delta", delta_with(List.filled(16, Part.copy_old(0, 1 << 14)), [0; 32]))
   expect patch("old", "delta", "new", 30_000) fails rolldelta.PatchError.too_large
   expect io.list_names(".") == ["delta", "old"]
-}
-
-fn write_inputs() {
-  new = "ABCDEFGHIJKLxyz123MNOP"
-  signature = rolldelta.sign("ABCDEFGHIJKLMNOP", sha256.sha256, 4)
-  scenarios.write_file("old", "ABCDEFGHIJKLMNOP")
-  scenarios.write_file("delta", rolldelta.diff(signature, new, sha256.sha256, Sha256.new()))
 }
 
 test "rebuild finishes after a kill, a power cut or a failing disk" with scenarios {
@@ -59,39 +89,6 @@ test "two rebuilds of one target take turns" with scenarios {
     write_inputs()
     scenarios.check_concurrent("rebuild old delta new 22", "rebuild old delta new 21")
   })
-}
-
-type ShortSize = u8 where 1 <= it <= 64
-type ShortInstruction = copy_old(ShortSize) | literal(ShortSize) | zeros(ShortSize)
-type Pattern = List<ShortInstruction> where 1 <= it.size <= 4
-
-// Repeats the pattern up to about 10,000 bytes of new data, and returns that data.
-fn save_delta_of(pattern: Pattern) -> List<u8> {
-  io.save("old", [1; 64])
-  var delta = copy "RDD1".bytes, new = List<u8>()
-  while new.size < 10_000 {
-    for instruction in pattern {
-      (encoded, bytes) = match instruction {
-        :copy_old(size) => (concat([[1, 0, size]]), List.filled(size, u8(1)))
-        :literal(size) => (concat([[2, size], List.filled(size, u8(2))]), List.filled(size, u8(2)))
-        :zeros(size) => (concat([[3, size]]), List.filled(size, u8(0)))
-      }
-
-      delta.extend(encoded)
-      new.extend(bytes)
-    }
-  }
-
-  io.save("delta", concat([delta, [0, 32], sha256.sha256(new)]))
-  new
-}
-
-fn disk_calls() -> Int {
-  Disk.write_at.calls.size
-    + Disk.read_at.calls.size
-    + Disk.read_at_yielding.calls.size
-    + Disk.size.calls.size
-    + Disk.stat_file.calls.size
 }
 
 test "however short the instructions are, rebuild calls the disk about as often as patch" (
