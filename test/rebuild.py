@@ -1,8 +1,6 @@
 #!/usr/bin/env python3
-"""Runs the built demo's `rebuild` on a real disk, while things happen to its files."""
-import collections
+"""Runs the built demo's `rebuild` on a real disk, where it's stopped and things happen to its files."""
 import errno
-import filecmp
 import hashlib
 import os
 import random
@@ -11,19 +9,14 @@ import shutil
 import signal
 import struct
 import subprocess
-import tempfile
 import time
 import zlib
 
-MIB = 1 << 20
-LIMIT = "8000000000"
+import demo
+from demo import MIB, are_equal, write_sparse
+
+LIMIT = 8_000_000_000
 OTHER_USER = 4321
-
-Cost = collections.namedtuple("Cost", "seconds written_mib")
-
-
-def demo(*args):
-    subprocess.run(["./demo", *args], check=True)
 
 
 def make_versions():
@@ -32,40 +25,28 @@ def make_versions():
     image = b"".join(rng.randbytes(MIB) for _ in range(256))
     with open("old", "wb") as file:
         file.write(image)
-    demo("sign", "old", "signature")
+    demo.run("sign", "old", "signature")
+    demo.run("diff", "signature", "old", "old.delta")
+    assert os.path.getsize("old.delta") == 45
     for name in "AB":
         with open(name, "wb") as file:
             file.writelines([name.encode(), image[:100 * MIB], name.encode(), image[100 * MIB:]])
-        demo("diff", "signature", name, f"{name}.delta")
+        demo.run("diff", "signature", name, f"{name}.delta")
         assert os.path.getsize(f"{name}.delta") == 59
 
 
-def are_equal(first, second):
-    filecmp.clear_cache()
-    return filecmp.cmp(first, second, shallow=False)
+def rebuild(base, version, target, limit=LIMIT):
+    """The demo's arguments."""
+    return ["rebuild", base, f"{version}.delta", target, limit]
 
 
-def command(base, version, target):
-    return ["./demo", "rebuild", base, f"{version}.delta", target, LIMIT]
-
-
-def measure(args):
-    """Returns the processor time that it took, and how many whole MiB it wrote."""
-    with subprocess.Popen(args) as process:
-        os.waitid(os.P_PID, process.pid, os.WEXITED | os.WNOWAIT)
-        with open(f"/proc/{process.pid}/io") as file:
-            written = int(dict(line.split(":") for line in file)["wchar"])
-        before = os.times()
-    after = os.times()
-    assert process.returncode == 0
-    seconds = after.children_user + after.children_system - before.children_user - before.children_system
-    return Cost(seconds, written // MIB)
-
-
-def finish(base, version, target):
-    cost = measure(command(base, version, target))
+def finish(base, version, target, limit=LIMIT):
+    """It has to leave an exact target that's a plain file, and no working files."""
+    folder, name = os.path.split(target)
+    others = set(os.listdir(folder)) - {f"{name}.rolldelta-work"}
+    cost = demo.run(*rebuild(base, version, target, limit))
     assert not os.path.islink(target) and are_equal(version, target)
-    assert not os.path.lexists(f"{target}.rolldelta-work")
+    assert set(os.listdir(folder)) == others | {name}
     return cost
 
 
@@ -75,13 +56,34 @@ def stop(base, version, target, size=80 * MIB):
         resource.setrlimit(resource.RLIMIT_FSIZE, (size, size))
         resource.setrlimit(resource.RLIMIT_CORE, (0, 0))
 
-    run = subprocess.run(command(base, version, target), preexec_fn=limit_file_size, capture_output=True)
-    assert run.returncode != 0 and os.path.exists(f"{target}.rolldelta-work/checkpoint")
+    process = demo.start(*rebuild(base, version, target), preexec_fn=limit_file_size, stderr=subprocess.DEVNULL)
+    assert process.wait() != 0 and os.path.exists(f"{target}.rolldelta-work/checkpoint")
 
 
-def mode_and_owner(path):
-    found = os.lstat(path)
-    return found.st_mode & 0o7777, found.st_uid
+def kept_size(target):
+    try:
+        with open(f"{target}.rolldelta-work/checkpoint", "rb") as file:
+            return struct.unpack_from("<Q", file.read(), 4)[0]
+    except FileNotFoundError:
+        return 0
+
+
+def wait_until_kept(process, target, size):
+    while process.poll() is None and kept_size(target) < size:
+        time.sleep(0.001)
+
+
+def kill_after_second_checkpoint(base, version, target, limit):
+    """On a busy machine the rebuild may finish before it's killed, and is then run again."""
+    for _ in range(20):
+        with demo.start(*rebuild(base, version, target, limit)) as process:
+            wait_until_kept(process, target, 128 * MIB)
+            process.kill()
+        if not os.path.exists(target):
+            assert process.returncode == -9 and kept_size(target) >= 128 * MIB
+            return
+        os.remove(target)
+    assert False, "the target was there each time"
 
 
 def paused_update_in_place(image):
@@ -89,9 +91,8 @@ def paused_update_in_place(image):
     folder = f"{image}.rolldelta-work"
     for _ in range(20):
         shutil.copy("old", image)
-        process = subprocess.Popen(command(image, "A", image), stderr=subprocess.PIPE, text=True)
-        while process.poll() is None and not os.path.exists(f"{folder}/checkpoint"):
-            time.sleep(0.001)
+        process = demo.start(*rebuild(image, "A", image), stderr=subprocess.PIPE, text=True)
+        wait_until_kept(process, image, 64 * MIB)
         process.send_signal(signal.SIGSTOP)
         if process.returncode is None:
             os.waitid(os.P_PID, process.pid, os.WSTOPPED | os.WEXITED | os.WNOWAIT)
@@ -101,6 +102,42 @@ def paused_update_in_place(image):
         process.communicate()
         shutil.rmtree(folder, ignore_errors=True)
     assert False, "it got too far each time"
+
+
+def mode_and_owner(path):
+    found = os.lstat(path)
+    return found.st_mode & 0o7777, found.st_uid
+
+
+def expect_only_the_rest_is_written(base, version):
+    """The version has 256 MiB, and so does the limit."""
+    update = (base, version, "case/image", 256 * MIB)
+    kill_after_second_checkpoint(*update)
+    left = 256 - kept_size("case/image") // MIB
+    assert finish(*update).written_mib == left <= 128
+
+
+def killed_inside_a_copy():
+    expect_only_the_rest_is_written("old", "old")
+
+
+def killed_inside_a_run():
+    write_sparse("case/empty", [])
+    write_sparse("case/zeros", [(256 * MIB - 1, b"\0")])
+    demo.run("sign", "case/empty", "case/signature")
+    demo.run("diff", "case/signature", "case/zeros", "case/zeros.delta")
+    assert os.path.getsize("case/zeros.delta") == 44
+    expect_only_the_rest_is_written("case/empty", "case/zeros")
+
+
+def partial_result_that_is_damaged_after_a_kill():
+    update = ("old", "old", "case/image", 256 * MIB)
+    kill_after_second_checkpoint(*update)
+    with open("case/image.rolldelta-work/result", "r+b") as file:
+        first = file.read(1)[0]
+        file.seek(0)
+        file.write(bytes([first ^ 1]))
+    assert finish(*update).written_mib == 256
 
 
 def partial_result_that_is_damaged_during_a_run():
@@ -217,10 +254,10 @@ def records_that_are_padded_with_zeros():
     """It compares processor time, since a sync waits for whatever else is using the disk."""
     with open("case/empty", "wb"), open("case/records", "wb") as file:
         file.writelines(b"name%08d" % number + bytes(52) for number in range(4_194_304))
-    demo("sign", "case/empty", "case/signature")
-    demo("diff", "case/signature", "case/records", "case/records.delta")
-    patch = ["./demo", "patch", "case/empty", "case/records.delta", "case/image", LIMIT]
-    patching = min(measure(patch).seconds for _ in range(3))
+    demo.run("sign", "case/empty", "case/signature")
+    demo.run("diff", "case/signature", "case/records", "case/records.delta")
+    patch = ["patch", "case/empty", "case/records.delta", "case/image", LIMIT]
+    patching = min(demo.run(*patch).seconds for _ in range(3))
     rebuilding = min(finish("case/empty", "case/records", "case/image").seconds for _ in range(3))
     assert rebuilding < 3 * patching, (rebuilding, patching)
 
@@ -229,6 +266,9 @@ def records_that_are_padded_with_zeros():
 
 
 CASES = [
+    killed_inside_a_copy,
+    killed_inside_a_run,
+    partial_result_that_is_damaged_after_a_kill,
     partial_result_that_is_damaged_during_a_run,
     folder_that_is_copied_with_hard_links,
     partial_result_that_is_a_link,
@@ -243,10 +283,7 @@ CASES = [
 if os.geteuid() == 0:
     CASES += [working_folder_of_another_user, target_that_another_user_creates]
 
-with tempfile.TemporaryDirectory() as top:
-    subprocess.run(["stet", "build", "demo/main.stet", "-o", f"{top}/demo"], check=True)
-    os.chdir(top)
-    os.umask(0o022)
+with demo.built():
     make_versions()
     for case in CASES:
         os.mkdir("case")
