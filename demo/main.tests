@@ -1,3 +1,4 @@
+import file_details
 import system { FakeDisk }
 import unix { FakeProcess }
 import server/scenarios
@@ -72,6 +73,21 @@ test "a short delta can't make patch write more than its limit"
   io.save("delta", delta_with(List.filled(16, Part.copy_old(0, 1 << 14)), [0; 32]))
   expect patch("old", "delta", "new", 30_000) fails rolldelta.PatchError.too_large
   expect io.list_names(".") == ["delta", "old"]
+}
+
+test "rebuild replaces a target that's a symbolic link, and patch updates the file behind it"
+    with Fs, Disk, FileInfo, FileControl = FakeDisk.new(), Process = FakeProcess {} {
+  make_delta()
+  io.save("behind", "earlier")
+  file_details.make_symlink("behind", "rebuilt")
+  rebuild("old", "delta", "rebuilt", 30_000)
+  expect io.stat_no_follow("rebuilt")?.kind == :file and io.read("rebuilt") == io.read("new")
+  expect io.read("behind") == "earlier".bytes and not io.exists("rebuilt.rolldelta-work")
+
+  file_details.make_symlink("behind", "patched")
+  patch("old", "delta", "patched", 30_000)
+  expect file_details.link_target("patched") == "behind".bytes
+  expect io.read("behind") == io.read("new")
 }
 
 test "rebuild finishes after a kill, a power cut or a failing disk" with scenarios {

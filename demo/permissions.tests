@@ -100,6 +100,15 @@ test "a target that's made private while its rebuild is stopped stays private" {
   expect access_at("new") == Access { mode: 0o600, user: owner, group: owner }
 }
 
+test "a target that's removed while its rebuild is stopped gets a new file's permissions" {
+  set_up()
+  io.save_private("new", "an earlier version")
+  expect runs_out_of_room()
+  io.remove("new")
+  run()
+  expect_finished_with(Access { mode: 0o644, user: 0, group: 0 })
+}
+
 test "whatever happens to the target between runs, it ends as an uninterrupted run leaves it" (
   history: History,
 ) {

@@ -95,6 +95,14 @@ test "whatever is in its working folder, a rebuild finishes and changes no other
   expect_finished()
 }
 
+test "a file that's put in the working folder is removed with it" {
+  set_up()
+  stop_partway()
+  io.save("new.rolldelta-work/notes", "not the rebuild's")
+  run()
+  expect_finished()
+}
+
 test "a working folder that can't be cleared away leaves the target as it was" {
   set_up()
   stop_partway()

@@ -35,6 +35,11 @@ def make_versions():
         assert os.path.getsize(f"{name}.delta") == 59
 
 
+def make_delta(base, version):
+    demo.run("sign", base, "case/signature")
+    demo.run("diff", "case/signature", version, f"{version}.delta")
+
+
 def rebuild(base, version, target, limit=LIMIT):
     """The demo's arguments."""
     return ["rebuild", base, f"{version}.delta", target, limit]
@@ -48,6 +53,16 @@ def finish(base, version, target, limit=LIMIT):
     assert not os.path.islink(target) and are_equal(version, target)
     assert set(os.listdir(folder)) == others | {name}
     return cost
+
+
+def refusal(*args, code=1):
+    """It has to exit with `code`, and create or remove nothing. Returns its message."""
+    before = set(os.listdir()), set(os.listdir("case"))
+    process = demo.start(*args, stdout=subprocess.PIPE, stderr=subprocess.PIPE, text=True)
+    output, message = process.communicate()
+    assert process.returncode == code and output == "", (args, message)
+    assert (set(os.listdir()), set(os.listdir("case"))) == before
+    return message
 
 
 def stop(base, version, target, size=80 * MIB):
@@ -109,6 +124,13 @@ def mode_and_owner(path):
     return found.st_mode & 0o7777, found.st_uid
 
 
+def make_small_update():
+    letters = b"ABCDEFGHIJKLMNOP" * 1024
+    write_sparse("case/old", [(0, letters)])
+    write_sparse("case/new", [(0, b"x" + letters)])
+    make_delta("case/old", "case/new")
+
+
 def expect_only_the_rest_is_written(base, version):
     """The version has 256 MiB, and so does the limit."""
     update = (base, version, "case/image", 256 * MIB)
@@ -124,8 +146,7 @@ def killed_inside_a_copy():
 def killed_inside_a_run():
     write_sparse("case/empty", [])
     write_sparse("case/zeros", [(256 * MIB - 1, b"\0")])
-    demo.run("sign", "case/empty", "case/signature")
-    demo.run("diff", "case/signature", "case/zeros", "case/zeros.delta")
+    make_delta("case/empty", "case/zeros")
     assert os.path.getsize("case/zeros.delta") == 44
     expect_only_the_rest_is_written("case/empty", "case/zeros")
 
@@ -254,8 +275,7 @@ def records_that_are_padded_with_zeros():
     """It compares processor time, since a sync waits for whatever else is using the disk."""
     with open("case/empty", "wb"), open("case/records", "wb") as file:
         file.writelines(b"name%08d" % number + bytes(52) for number in range(4_194_304))
-    demo.run("sign", "case/empty", "case/signature")
-    demo.run("diff", "case/signature", "case/records", "case/records.delta")
+    make_delta("case/empty", "case/records")
     patch = ["patch", "case/empty", "case/records.delta", "case/image", LIMIT]
     patching = min(demo.run(*patch).seconds for _ in range(3))
     rebuilding = min(finish("case/empty", "case/records", "case/image").seconds for _ in range(3))
@@ -263,6 +283,27 @@ def records_that_are_padded_with_zeros():
 
     stop("case/empty", "case/records", "case/image", size=144 * MIB)
     assert finish("case/empty", "case/records", "case/image").written_mib == 128
+
+
+def finished_update_in_place_that_is_repeated():
+    make_small_update()
+    finish("case/old", "case/new", "case/old")
+    assert "the result has the wrong digest" in refusal(*rebuild("case/old", "case/new", "case/old"))
+    assert are_equal("case/new", "case/old")
+
+
+def target_with_a_long_name():
+    """The working folder's name is 15 bytes longer, and most disks allow 255."""
+    longest = os.pathconf("case", "PC_NAME_MAX") - 15
+    make_small_update()
+    finish("case/old", "case/new", "case/" + "n" * longest)
+    refusal(*rebuild("case/old", "case/new", "case/" + "n" * (longest + 1)))
+
+
+def wrong_arguments():
+    files = ["old", "A.delta", "case/image"]
+    for args in [[], ["patch", *files], ["patch", *files, "-1"], ["rebuild", *files, "8G"]]:
+        assert refusal(*args, code=2).startswith("usage: demo")
 
 
 CASES = [
@@ -277,6 +318,9 @@ CASES = [
     target_whose_access_list_changes,
     read_only_target,
     records_that_are_padded_with_zeros,
+    finished_update_in_place_that_is_repeated,
+    target_with_a_long_name,
+    wrong_arguments,
 ]
 
 # Only root can give a file to another user.

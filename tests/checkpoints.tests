@@ -87,7 +87,7 @@ test "a checkpoint comes just after its bytes are written, whatever the chunks a
   expect seen.checkpoints == run(fresh(), delta, interval).checkpoints
   expect seen.written_sizes == List.filled_by(22 / interval, i => (i + 1) * interval)
   expect seen.checkpoints.map(bytes => numbers(bytes).0) == seen.written_sizes
-  expect seen.checkpoints.all(bytes => bytes.size <= 32 + 128)
+  expect seen.checkpoints.all(bytes => bytes.size == 32 + 64)
 }
 
 test "a literal that passes max_size has the same checkpoints, whole or cut" {
@@ -133,6 +133,8 @@ fn checkpoint_at(size: Interval) -> List<u8> {
 fn range_of(bytes: [u8], offset: Size, size: Size) -> List<u8>? {
   bytes.slice(offset, offset + size)?.list()
 }
+
+fn unwanted_read(_offset: Size, _size: Size) -> List<u8>? { panic("it read back") }
 
 fn resume(saved: [u8], kept: [u8], old_size: Size = 16, max_size: Size = 1000) -> Patcher<Sha256> {
   Patcher.resume(
@@ -214,6 +216,29 @@ test "wrong kept bytes, other old data and a damaged checkpoint each have their 
     changed[at] ^= 1
     expect resume(changed, new_data) fails CheckpointError.damaged
   }
+}
+
+test "other old data and too many kept bytes are refused in that order, before any read back" {
+  saved = Checkpoint.read(checkpoint_at(15))
+  expect Patcher.resume(
+    saved,
+    17,
+    Sha256.new(),
+    unwanted_read,
+    max_size: 14,
+  ) fails CheckpointError.other_old_size
+  expect Patcher.resume(
+    saved,
+    16,
+    Sha256.new(),
+    unwanted_read,
+    max_size: 14,
+  ) fails PatchError.too_large
+  expect resume(
+    checkpoint_at(15),
+    "ABCDEFGHIJKLxyQ",
+    max_size: 15,
+  ) fails CheckpointError.wrong_kept_bytes
 }
 
 test "a read back that returns too little or too much is refused, and its failure is passed on" {

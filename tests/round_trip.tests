@@ -3,6 +3,7 @@ import rolldelta { Digest }
 import sha256 { Sha256 }
 import xxh
 import ./common { differ_for, diffed, diffed_by, noise, patched, zeros }
+import ./handmade { sha256_delta }
 
 type Edit = keep(u8, u8) | insert(List<u8>) | zeros(u8)
 
@@ -21,6 +22,17 @@ test "either side may be empty or shorter than a block" {
   base = each("", "a", "abcd", "abcde")
   new = each("", "a", "e", "abcd", "abcde", "eabcd")
   expect patched(base, diffed(base, new, each(1, 4, 4096))) == new.bytes
+}
+
+test "the largest and the smallest block size both work" {
+  set_time_limit(120s)
+  base = "ABCDEFGHIJKLMNOP"
+  (block_size, signature_size) = each((16_777_216, 94), (1, 709))
+  expect rolldelta.sign(base, sha256.sha256, block_size).size == signature_size
+
+  delta = diffed(base, "x{base}", block_size)
+  expect delta == sha256_delta([:literal("x".bytes), :copy_old(0, 16)], "x{base}")
+  expect delta.size == 44
 }
 
 test "only the edges of a change are sent again" {
