@@ -1,20 +1,12 @@
 // A rebuild that can be stopped at any moment, even by a power cut, and carried on by another run.
-import file_details
+// The numbered steps are README.md's four steps of saving.
 import io
 import rolldelta { Checkpoint, CheckpointError, Interval, PatchError, Patcher }
 import sha256 { Sha256 }
 import streams
-import unix { Metadata, Process }
+import ./working_folder { WorkingFolder, digest_size }
 
-const digest_size = 32
-const max_checkpoint_size = digest_size + 128
 const write_size = 1 << 16
-const result_name = "result"
-const checkpoint_name = "checkpoint"
-const sample_name = "sample"
-
-// Otherwise someone could open the partial result, and still have it open once they're shut out.
-const private_folder_mode = 0o700
 
 type Job {
   old_file: io.File,
@@ -23,10 +15,6 @@ type Job {
   max_size: Size,
   interval: Interval,
 }
-
-// Every working file is in here, including any that a save leaves when it's killed.
-fn Job.folder(self) -> Path { "{@new_path}.rolldelta-work" }
-fn Job.result_path(self) -> Path { "{@folder()}/{result_name}" }
 
 // A failure of the disk leaves the working files, so that a later run can carry on.
 pub fn rebuild(
@@ -44,42 +32,50 @@ pub fn rebuild(
     interval,
   }
 
-  is_done = job.carry_on() catch error {
+  is_finished = job.finish_earlier_run() catch error {
     match error {
       CheckpointError(_) | PatchError(_) => false
       io.Error(_) => fail error
     }
   }
 
-  if not is_done {
+  if not is_finished {
     job.start_over() catch PatchError(error) {
-      io.remove_tree(job.folder())
+      working_folder.remove(new_path)
       fail error
     }
   }
 
-  io.remove_tree(job.folder())
+  // The end of step 4: the checkpoint only goes once the result is in place.
+  working_folder.remove(new_path)
 }
 
-// Finishes what an earlier run began. Returns false if there's nothing to carry on from.
-fn Job.carry_on(self) -> Bool {
-  if not io.exists(@folder()) { return false }
-  folder = @own_folder() else @new_folder()
+// Returns true if the target is now finished, and false if the rebuild has to start over.
+fn Job.finish_earlier_run(self) -> Bool {
+  work = working_folder.reopen(@new_path) else return false
+  match work.recover_progress() {
+    :unusable => false
+    :partway(saved, result) => {
+      @carry_on(work, saved, result)
+      true
+    }
 
-  // A power cut just after the result was moved into place can leave it with both names. In a
-  // folder such as /tmp, `create_new` would then refuse the target.
-  if is_at(folder.stat(result_name), @new_path) { folder.remove(result_name) }
+    // If the result is already in place, it may have replaced the old data, and starting over would
+    // fail.
+    :maybe_finished => @target_has_delta_digest()
+  }
+}
 
-  // This empty file shows what permissions and owner a run that started over would give its result.
-  folder.remove_tree(sample_name, durable: false)
-  sample = io.create_new("{@folder()}/{sample_name}", replacing: @new_path)
+fn Job.start_over(self) {
+  work = working_folder.create(@new_path)
+  result = work.create_result()
 
-  // If the result is already in place, it may have replaced the old data, and starting over would
-  // fail.
-  if not folder.exists(result_name) { return @is_target_finished(sample) }
+  // Step 1 needs the result's name to be durable.
+  work.sync()
+  @complete(Patcher.new(@old_file.size(), Sha256.new(), max_size: @max_size), work, result, 0)
+}
 
-  saved = read_checkpoint(folder) else return false
-  result = reopen_result(folder, sample) else return false
+fn Job.carry_on(self, work: WorkingFolder, saved: Checkpoint, take result: io.File) {
   patcher = Patcher.resume(
     saved,
     @old_file.size(),
@@ -88,93 +84,21 @@ fn Job.carry_on(self) -> Bool {
     max_size: @max_size,
   )
 
+  // Step 3: cut off whatever was written after the checkpoint.
   result.resize(saved.kept_size)
-  @complete(patcher, folder, result, saved.delta_position)
-  true
-}
-
-fn Job.start_over(self) {
-  folder = @new_folder()
-  result = io.create_new(@result_path(), replacing: @new_path)
-  folder.sync()
-  @complete(Patcher.new(@old_file.size(), Sha256.new(), max_size: @max_size), folder, result, 0)
-}
-
-// Unlike a path, an open Folder follows no link, and can't be swapped for another.
-fn Job.open_folder(self) -> io.Folder {
-  file_details.with_parent(@folder(), (parent, name) => parent.subfolder(name))
-}
-
-// The working folder that's there, made private, unless it's a link or another user's.
-fn Job.own_folder(self) -> io.Folder? {
-  folder = @open_folder() catch io.Error { reason: :link | :not_folder | :denied, .. } {
-    return none
-  }
-
-  found = file_details.metadata_of(folder)
-  if found.user != Process.user() { return none }
-
-  // The set-group-ID bit has to stay, since it decides a new file's group.
-  if found.mode & 0o777 != private_folder_mode {
-    file_details.set_metadata(folder, mode: (found.mode & 0o7000) | private_folder_mode)
-  }
-
-  folder
-}
-
-// An empty working folder, in place of whatever had its name.
-fn Job.new_folder(self) -> io.Folder {
-  io.remove_tree(@folder())
-  file_details.make_folder(@folder(), private_folder_mode)
-  @open_folder()
-}
-
-// Returns none unless it's a file that this user can read, and replace with the next checkpoint.
-fn read_checkpoint(folder: io.Folder) -> Checkpoint? {
-  found = try file_details.metadata_in(folder, checkpoint_name)
-  if found.kind != :file or found.size > max_checkpoint_size { return none }
-  if found.user != Process.user() or not is_open_to_owner(found) { return none }
-  Checkpoint.read(folder.read(checkpoint_name, max_checkpoint_size))
-}
-
-// Opens the partial result, and gives it the sample's permissions and owner. Returns none if it
-// can't have those, or if that could change a file that isn't this rebuild's.
-fn reopen_result(folder: io.Folder, sample: io.File) -> io.File? {
-  found = try file_details.metadata_in(folder, result_name)
-  if found.kind != :file or found.links != 1 { return none }
-
-  // When root runs this, the result belongs to the target's owner from the start.
-  wanted = file_details.metadata_of(sample)
-  if found.user != Process.user() and found.user != wanted.user { return none }
-
-  // It has the target's mode, which may be read-only. Once it's open, its mode no longer matters.
-  if not is_open_to_owner(found) { file_details.set_metadata(folder, result_name, mode: 0o600) }
-  result = folder.open_to_write(result_name, create: false)
-  is_copied = file_details.copy_permissions(sample, result)
-  if is_copied and have_same_access(file_details.metadata_of(result), wanted) {
-    result
-  } else {
-    none
-  }
-}
-
-fn is_open_to_owner(file: Metadata) -> Bool { file.mode & 0o600 == 0o600 }
-
-fn have_same_access(a: Metadata, b: Metadata) -> Bool {
-  a.mode == b.mode and a.user == b.user and a.group == b.group
+  @complete(patcher, work, result, saved.delta_position)
 }
 
 // Writes the rest of the result, and moves it into place if it has the delta's digest.
 fn Job.complete(
   self,
   take patcher: Patcher<Sha256>,
-  folder: io.Folder,
+  work: WorkingFolder,
   take result: io.File,
   delta_position: Size,
 ) {
-  var delta_end = streams.Tail.new(digest_size), unwritten = List<u8>()
-  @delta_file.read_with(at: delta_position, chunk => {
-    delta_end.add(chunk)
+  var unwritten = List<u8>()
+  delta_digest = @read_delta(delta_position, chunk => {
     patcher.push_with_checkpoints(
       chunk,
       @interval,
@@ -185,26 +109,25 @@ fn Job.complete(
           if unwritten.size >= write_size { flush(edit unwritten, result) }
         }
         :checkpoint(bytes) => {
-          // The result goes first, or a power cut could lose bytes that the checkpoint counts on.
+          // Step 1: sync the result, or a power cut could lose bytes that the checkpoint counts on.
           flush(edit unwritten, result)
           result.sync()
-          folder.save(checkpoint_name, bytes)
+
+          // Step 2: only then replace the checkpoint.
+          work.save_checkpoint(bytes)
         }
       },
     )
   })
 
+  // Step 4: sync the result, read it back, and rename it into place. The Patcher has only checked
+  // what it handed out, and anything may have happened to the file.
   patcher.finish()
   flush(edit unwritten, result)
   result.sync()
-
-  // The Patcher has only checked what it handed out, and anything may have happened to the file.
-  if digest_of(result) != delta_end.bytes() or not is_at(result.stat(), @result_path()) {
-    fail result.error(:changed)
-  }
-
+  if digest_of(result) != delta_digest or not work.still_has(result) { fail result.error(:changed) }
   result.close()
-  io.rename(@result_path(), @new_path)
+  io.rename(work.result_path(), @new_path)
 }
 
 // This adds at the file's real end, so a cut or an addition by another program spoils the digest.
@@ -214,28 +137,28 @@ fn flush(edit unwritten: List<u8>, result: io.File) {
   unwritten.clear()
 }
 
-// Whether the target is already what a run would leave: a plain file with the sample's permissions
-// and owner, and the digest that the delta ends with.
-fn Job.is_target_finished(self, sample: io.File) -> Bool {
-  found = file_details.metadata(@new_path, follow: false) else return false
-  if found.kind != :file or not have_same_access(found, file_details.metadata_of(sample)) {
-    return false
-  }
-
-  at = Size.of(@delta_file.size() - digest_size) else return false
+fn Job.target_has_delta_digest(self) -> Bool {
+  digest_position = Size.of(@delta_file.size() - digest_size) else return false
 
   // A target that can't be read isn't the old data, so starting over is safe.
   target = io.open(@new_path) catch io.Error { reason: :denied, .. } { return false }
-  @delta_file.read_exact(at, digest_size) == digest_of(target)
+  @read_delta(digest_position, _ => {}) == digest_of(target)
+}
+
+// Passes the delta from `position` on to `push`, and returns the digest that it ends with. That's
+// taken from the bytes as they pass, since the file may have changed by the end of a long rebuild.
+fn Job.read_delta<E>(self, position: Size, push: fn([u8]) fails E | io.Error) -> List<u8> {
+  var end = streams.Tail.new(digest_size)
+  @delta_file.read_with(at: position, chunk => {
+    end.add(chunk)
+    push(chunk)
+  })
+
+  end.bytes()
 }
 
 fn digest_of(file: io.File) -> List<u8> {
   var digest = Sha256.new()
   file.fail_if_changed(() => file.read_with(chunk => digest.add(chunk)))
   digest.digest().list()
-}
-
-// Whether `path` is a name of that file. A symbolic link to it doesn't count.
-fn is_at(file: io.Stat?, path: Path) -> Bool {
-  file is some(wanted) and io.stat_no_follow(path) is some(found) and found.is_same_file(wanted)
 }
