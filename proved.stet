@@ -206,7 +206,7 @@ pub fn patch_in_chunks<D: Digest>(
 
   var patching = Patcher.new(old_data.size, digest, max_fetch, max_size), new_data = List<u8>()
   for done, chunk in chunks {
-    invariant patching.is_in_step() and not patching.is_copying()
+    invariant patching.is_in_step() and not patching.is_in_copy_or_run()
     invariant identical(patching.first_digest, old digest) and patching.was_served(old_data)
     invariant patching.pushed == joined(chunks[..done]) and patching.written == new_data
 

@@ -112,7 +112,7 @@ fn make_attempt<D: Digest + Copy>(
   chunks = cut(delta_bytes[position..], attempt.cuts)
   for done, chunk in chunks {
     invariant patching.is_in_step() and patching.saves_soundly()
-    invariant done == 0 or not patching.is_copying()
+    invariant done == 0 or not patching.is_in_copy_or_run()
     invariant patching.was_served(old_data)
     invariant patching.pushed == joined(chunks[..done]) and patching.written == new_data
     invariant is_sound(progress, old_data, delta_bytes, digest, max_size)
@@ -212,7 +212,7 @@ fn push_chunk<D: Digest>(
   claim if succeeds {
     patching.written == new_data
       and patching.pushed == old patching.pushed + chunk
-      and not patching.is_copying()
+      and not patching.is_in_copy_or_run()
   }
 
   claim if fails error { patching.is_hopeless(old patching.pushed + chunk, error) }

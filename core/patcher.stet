@@ -93,7 +93,7 @@ pub spec fn Patcher.is_in_step(self) -> Bool { @is_in_step_with(@state) }
 spec fn Patcher.is_in_step_with(self, state: State) -> Bool {
   @accounts_for_written()
     and @fits(state)
-    and @resumes_in(state)
+    and @tracks_delta_in(state)
     and @delta_position == u64.wrap(@first_position() + @pushed.size)
 }
 
@@ -102,9 +102,8 @@ pub spec fn Patcher.first_position(self) -> Int {
   if @origin is :resumed(_, _, position) { position } else { 0 }
 }
 
-// Whether it's inside a copy or a run. Between calls, this is only true of a Patcher that has been
-// resumed and not yet pushed to.
-pub spec fn Patcher.is_copying(self) -> Bool { @state is :copy_old(_, _) | :zeros(_) }
+// Between calls, this is only true of a Patcher that has been resumed and not yet pushed to.
+pub spec fn Patcher.is_in_copy_or_run(self) -> Bool { @state is :copy_old(_, _) | :zeros(_) }
 
 // Whether it handed out the checkpoint `bytes` when the result was `kept`.
 pub spec fn Patcher.has_saved(self, bytes: [u8], kept: [u8]) -> Bool {
@@ -233,7 +232,7 @@ pub fn Patcher.push<D: Digest, E>(
   // A failure can't be undone by a later call, so `finish` can't succeed after one.
   claim fails == @has_failed()
   claim if (old self).has_failed() { fails }
-  claim if succeeds { @pushed == old @pushed + chunk and not @is_copying() }
+  claim if succeeds { @pushed == old @pushed + chunk and not @is_in_copy_or_run() }
 
   // It only refuses a delta early if no later bytes could change the outcome.
   claim if (old self).is_in_step() and fails PatchError(error) {
@@ -257,7 +256,7 @@ pub fn Patcher.push_with_checkpoints<D: Digest, E>(
 ) fails PatchError | E {
   claim fails == @has_failed()
   claim if (old self).has_failed() { fails }
-  claim if succeeds { @pushed == old @pushed + chunk and not @is_copying() }
+  claim if succeeds { @pushed == old @pushed + chunk and not @is_in_copy_or_run() }
 
   claim if (old self).is_in_step() and fails PatchError(error) {
     @is_hopeless(old @pushed + chunk, error)
@@ -315,7 +314,7 @@ pub fn Patcher.finish(take self) fails PatchError {
 
   // The outcome is a function of the delta and the old data, so it can't depend on the chunks.
   claim every base: List<u8> {
-    if @is_in_step() and @was_served(base) and not @is_copying() {
+    if @is_in_step() and @was_served(base) and not @is_in_copy_or_run() {
       (if succeeds { @ends_as(@origin.decode(base, @pushed), none) })
         and (if fails error { @ends_as(@origin.decode(base, @pushed), error) })
     }
@@ -336,25 +335,28 @@ fn until_checkpoint(written_size: Size, interval: Interval?) -> Interval {
   if interval is some(size) { size - written_size % size } else { system.no_limit }
 }
 
+// The states that a Patcher can be in just after it has written.
+spec fn follows_write(state: State) -> Bool {
+  state is :copy_old(_, _) | :literal(_) | :zeros(_) or state == :instruction([])
+}
+
 // The checkpoint for a Patcher that has just written, and goes on in `state`.
 fn Patcher.checkpoint(edit self, state: State) -> List<u8> {
+  proved require follows_write(state)
+
   claim @saved == old @saved + [Saved { bytes: result, kept: @written }]
-  claim if (old self).saves_soundly() and @is_in_step_with(state) and follows_write(state) {
-    @saves_soundly()
-  }
+  claim if (old self).saves_soundly() and @is_in_step_with(state) { @saves_soundly() }
 
   unfinished: Unfinished = match state {
     :copy_old(offset, left) => :copy_old(offset, left)
     :literal(left) => :literal(left)
     :zeros(left) => :zeros(left)
-    else => :literal(0)
+    :instruction(_) => :literal(0)  // The write finished its instruction.
+    :magic(_) | :digest(_) | :failed(_) => never
   }
 
   bytes = checkpoint.encode(@written_size, @delta_position, @old_size, unfinished, @digest.value())
-  proof if @is_in_step_with(state) and follows_write(state) {
-    is_sound_here(self, state, unfinished, bytes)
-  }
-
+  proof if @is_in_step_with(state) { is_sound_here(self, state, unfinished, bytes) }
   @saved = proof_only(@saved + [Saved { bytes, kept: @written }])
   bytes
 }

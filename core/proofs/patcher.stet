@@ -23,8 +23,9 @@ spec fn Patcher.fits(self, state: State) -> Bool {
   }
 }
 
-// What the delta describes, for a Patcher in this state, if `future` is all that's left.
-spec fn Patcher.resumed(self, state: State, base: [u8], bytes: [u8]) -> Decoded {
+// What the whole delta describes, for a Patcher in this state, if `bytes` are the rest of it and
+// `base` is the old data.
+spec fn Patcher.decode_rest(self, state: State, base: [u8], bytes: [u8]) -> Decoded {
   match state {
     :magic(matched) => format.decode(base, delta.magic[..matched] + bytes)
     :instruction(start) => format.run(base, @written, start + bytes)
@@ -44,7 +45,7 @@ spec fn Patcher.expects(self, state: State, base: [u8], bytes: [u8], decoded: De
   if state is :failed(error) {
     @ends_as(decoded, error)
   } else {
-    decoded == @resumed(state, base, bytes)
+    decoded == @decode_rest(state, base, bytes)
   }
 }
 
@@ -53,7 +54,7 @@ spec fn Patcher.may_be_from(self, state: State, base: [u8]) -> Bool {
 }
 
 // Whatever comes later, going on from this state gives the outcome of decoding it all at once.
-spec fn Patcher.resumes_in(self, state: State) -> Bool {
+spec fn Patcher.tracks_delta_in(self, state: State) -> Bool {
   every future: Future {
     if @may_be_from(state, future.base) {
       @expects(
@@ -80,7 +81,7 @@ spec fn has_read<D: Digest>(
           next,
           future.base,
           future.bytes,
-          before.resumed(state, future.base, piece + future.bytes),
+          before.decode_rest(state, future.base, piece + future.bytes),
         )
     }
   }
@@ -93,11 +94,11 @@ proof fn keeps_step<D: Digest>(
   now: Patcher<D>,
   next: State,
 ) {
-  require before.resumes_in(state),
+  require before.tracks_delta_in(state),
     has_read(before, state, piece, now, next),
     state is not :failed(_)
   require now.pushed == before.pushed + piece, now.origin == before.origin
-  claim now.resumes_in(next)
+  claim now.tracks_delta_in(next)
 }
 
 proof fn stays_refused<D: Digest>(patcher: Patcher<D>, unread: [u8]) {
@@ -162,11 +163,6 @@ pub proof fn was_refused<D: Digest>(
   digest.adds_up(patcher.digest, patcher.first_digest, patcher.written, [])
 }
 
-// The states that a Patcher can be in just after it has written.
-spec fn follows_write(state: State) -> Bool {
-  state is :copy_old(_, _) | :literal(_) | :zeros(_) or state == :instruction([])
-}
-
 // Whether a rebuild that carries on from `bytes`, with `kept` read back, would be accepted, and
 // would find the same in the rest of `delta` as one that read it all.
 pub spec fn is_sound<D: Digest>(
@@ -223,7 +219,8 @@ proof fn is_sound_here<D: Digest>(
     :copy_old(offset, left) => unfinished == :copy_old(offset, left)
     :literal(left) => unfinished == :literal(left)
     :zeros(left) => unfinished == :zeros(left)
-    else => unfinished == :literal(0)
+    :instruction(_) => unfinished == :literal(0)
+    :magic(_) | :digest(_) | :failed(_) => false
   }
 
   require if patcher.delta_position <= 1 << 56 {
