@@ -404,51 +404,31 @@ fn Patcher.step<D: Digest, E>(
   @delta_position +%= u64(piece.size)
   @pushed = proof_only(@pushed + piece)
   match take state {
-    :magic(matched) => {
-      if piece[0] != delta.magic[matched] { return :failed(:not_a_delta) }
-      if matched + 1 < delta.magic.size { :magic(matched + 1) } else { :instruction([]) }
-    }
+    :magic(matched) => read_magic(matched, piece[0])
     :instruction(start) => {
       proof if format.parsed(start) == :partial { after_instruction_byte(@written, start, piece) }
-      bytes = take start + piece
-      match delta.parse(bytes) {
-        :partial => :instruction(bytes)
-        :invalid => :failed(:damaged)
-        :whole(instruction) => @start(instruction)
-      }
+      @read_instruction(start, piece)
     }
-    :copy_old(offset, left) => {
-      if offset + left > @old_size { return :failed(:outside_old_data) }
-      if left > @room() { return :failed(:too_large) }
-      if left == 0 { return :instruction([]) }
-
-      size = min(min(left, most), @max_fetch)
-      bytes = @fetch_range(offset, size, fetch) else return :failed(:bad_fetch)
-      @add_to_result(bytes)
-      write(bytes)
-      if size == left { :instruction([]) } else { :copy_old(offset + size, left - size) }
-    }
-    :literal(left) => {
-      if piece.size > @room() { return :failed(:too_large) }
-      @add_to_result(piece)
-      write(piece)
-      in_literal(left - piece.size)
-    }
-    :zeros(left) => {
-      if left > @room() { return :failed(:too_large) }
-      if left == 0 { return :instruction([]) }
-
-      bytes = zero_piece.first_items(min(min(left, most), @max_fetch))
-      @add_to_result(bytes)
-      write(bytes)
-      if bytes.size == left { :instruction([]) } else { :zeros(left - bytes.size) }
-    }
-    :digest(0) => :failed(:damaged)  // Nothing may follow the digest.
-    :digest(left) => {
-      @sent_digest.extend(piece)
-      :digest(left - piece.size)
-    }
+    :copy_old(offset, left) => @write_copy(offset, left, most, fetch, write)
+    :literal(left) => @write_literal(left, piece, write)
+    :zeros(left) => @write_zeros(left, most, write)
+    :digest(left) => @read_digest(left, piece)
     :failed(error) => :failed(error)
+  }
+}
+
+// Each state's function is inline, since a call would slow a delta of very short instructions.
+inline fn read_magic(matched: MagicPosition, byte: u8) -> State {
+  if byte != delta.magic[matched] { return :failed(:not_a_delta) }
+  if matched + 1 < delta.magic.size { :magic(matched + 1) } else { :instruction([]) }
+}
+
+inline fn Patcher.read_instruction(self, take start: List<u8>, piece: [u8]) -> State {
+  bytes = take start + piece
+  match delta.parse(bytes) {
+    :partial => :instruction(bytes)
+    :invalid => :failed(:damaged)
+    :whole(instruction) => @start(instruction)
   }
 }
 
@@ -465,6 +445,64 @@ fn Patcher.start(self, instruction: Instruction) -> State {
       :failed(:digest_mismatch)
     }
   }
+}
+
+// Writes the next piece of a copy, but only if all that's left of it is allowed.
+inline fn Patcher.write_copy<D: Digest, E>(
+  edit self,
+  offset: Size,
+  left: Size,
+  most: Interval,
+  fetch: fn(Size, Size) -> List<u8>? fails E,
+  write: fn([u8]) fails E,
+) -> State fails E {
+  if offset + left > @old_size { return :failed(:outside_old_data) }
+  if left > @room() { return :failed(:too_large) }
+  if left == 0 { return :instruction([]) }
+
+  size = min(min(left, most), @max_fetch)
+  bytes = @fetch_range(offset, size, fetch) else return :failed(:bad_fetch)
+  @add_to_result(bytes)
+  write(bytes)
+  if size == left { :instruction([]) } else { :copy_old(offset + size, left - size) }
+}
+
+inline fn Patcher.write_literal<D: Digest, E>(
+  edit self,
+  left: LiteralSize,
+  piece: [u8],
+  write: fn([u8]) fails E,
+) -> State fails E {
+  require piece.size <= left
+
+  if piece.size > @room() { return :failed(:too_large) }
+  @add_to_result(piece)
+  write(piece)
+  in_literal(left - piece.size)
+}
+
+// Writes the next piece of a run, but only if all that's left of it is allowed.
+inline fn Patcher.write_zeros<D: Digest, E>(
+  edit self,
+  left: Size,
+  most: Interval,
+  write: fn([u8]) fails E,
+) -> State fails E {
+  if left > @room() { return :failed(:too_large) }
+  if left == 0 { return :instruction([]) }
+
+  bytes = zero_piece.first_items(min(min(left, most), @max_fetch))
+  @add_to_result(bytes)
+  write(bytes)
+  if bytes.size == left { :instruction([]) } else { :zeros(left - bytes.size) }
+}
+
+inline fn Patcher.read_digest(edit self, left: Size, piece: [u8]) -> State {
+  require left == 0 or piece.size <= left
+
+  if left == 0 { return :failed(:damaged) }  // Nothing may follow the digest.
+  @sent_digest.extend(piece)
+  :digest(left - piece.size)
 }
 
 fn Patcher.room(self) -> Size { @max_size - @written_size }
