@@ -1,5 +1,5 @@
-// The delta format of README.md, for claims. It shares no code with the Writer or the Patcher, so
-// that a slip in one of those can't change it too.
+// What any bytes mean as a delta, for claims. It follows README.md, and shares no code with the
+// Writer or the Patcher, so that a slip in one of those can't change it too.
 part proofs/delta_format
 
 import leb128

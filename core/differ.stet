@@ -1,11 +1,11 @@
 // Describes new data as a delta against a signature.
 import ./checksum
-import ./delta { Writer }
 import ./delta_format as format
 import ./digest { Digest, has_added }
 import ./plan { Progress }
 import ./search
 import ./signature { Signature }
+import ./writer { Writer }
 
 // Turns chunks of new data into chunks of a delta. The strong hash gives `n` bytes.
 pub unique type Differ<n, D: Digest> {

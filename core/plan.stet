@@ -2,8 +2,9 @@
 // a time, so there are no chunks for it to depend on.
 part proofs/plan
 
-import ./delta { Draft, Range }
+import ./delta { Range }
 import ./delta_format { Part, describe, has_whole_runs, spells_out_a_run }
+import ./draft { Draft }
 import ./search
 import ./signature { Signature }
 import ./signature_format
@@ -101,5 +102,5 @@ pub proof fn sends_runs<n>(signature: Signature<n>, batch_size: Int, new_data: [
   progress = after(signature, batch_size, new_data)
   searched_is_compact(signature, progress)
   finished_is_compact(signature, searched(signature, progress))
-  delta.ends_compact(finished(signature, searched(signature, progress)))
+  draft.ends_compact(finished(signature, searched(signature, progress)))
 }

@@ -63,7 +63,7 @@ proof fn next_match_is_exact<n>(
 
   found = search.first_match(signature, progress.batch, 0, progress.next_number)
   skipped = progress.batch[..found.skipped]
-  delta.unmatched_adds(progress.draft, skipped, base, progress.done)
+  draft.unmatched_adds(progress.draft, skipped, base, progress.done)
   if found.number is some(number) {
     window = progress.batch[found.skipped..found.skipped + signature.block_size]
     copied = Range {
@@ -73,7 +73,7 @@ proof fn next_match_is_exact<n>(
 
     prove copied.end <= base.size
     match_is_exact(signature, base, new_data, number, progress.done.size + found.skipped, window)
-    delta.copy_adds(progress.draft.with_unmatched(skipped), copied, base, progress.done + skipped)
+    draft.copy_adds(progress.draft.with_unmatched(skipped), copied, base, progress.done + skipped)
     prove with_next_match(signature, progress).done == progress.done + skipped + window
   }
 }
@@ -112,7 +112,7 @@ proof fn after_is_exact<n>(
     filled = Progress { ..before, batch: before.batch + [new_data[size - 1]] }
     searched_is_exact(signature, base, new_data, size, filled)
     next = searched(signature, filled)
-    delta.closing_adds_nothing(next.draft, base, next.done)
+    draft.closing_adds_nothing(next.draft, base, next.done)
   }
 }
 
@@ -133,11 +133,11 @@ proof fn finished_is_exact<n>(
     prove signature_format.block_at(signature.block_size, base, signature.blocks.size)
       == base[copied.start..]
     match_is_exact(signature, base, new_data, signature.blocks.size, new_data.size - size, window)
-    delta.unmatched_adds(progress.draft, skipped, base, progress.done)
-    delta.copy_adds(progress.draft.with_unmatched(skipped), copied, base, progress.done + skipped)
+    draft.unmatched_adds(progress.draft, skipped, base, progress.done)
+    draft.copy_adds(progress.draft.with_unmatched(skipped), copied, base, progress.done + skipped)
     prove progress.done + skipped + window == new_data
   } else {
-    delta.unmatched_adds(progress.draft, progress.batch, base, progress.done)
+    draft.unmatched_adds(progress.draft, progress.batch, base, progress.done)
   }
 }
 
@@ -150,10 +150,10 @@ proof fn searched_is_compact<n>(signature: Signature<n>, progress: Progress) {
   if progress.batch.size >= size {
     found = search.first_match(signature, progress.batch, 0, progress.next_number)
     skipped = progress.batch[..found.skipped]
-    delta.unmatched_keeps_compact(progress.draft, skipped)
+    draft.unmatched_keeps_compact(progress.draft, skipped)
     if found.number is some(number) {
       copied = Range { start: number * size, end: (number + 1) * size }
-      delta.copy_keeps_compact(progress.draft.with_unmatched(skipped), copied)
+      draft.copy_keeps_compact(progress.draft.with_unmatched(skipped), copied)
     }
 
     searched_is_compact(signature, with_next_match(signature, progress))
@@ -180,9 +180,9 @@ proof fn finished_is_compact<n>(signature: Signature<n>, progress: Progress) {
     size = signature.old_size % signature.block_size
     skipped = progress.batch[..progress.batch.size - size]
     copied = Range { start: signature.old_size - size, end: signature.old_size }
-    delta.unmatched_keeps_compact(progress.draft, skipped)
-    delta.copy_keeps_compact(progress.draft.with_unmatched(skipped), copied)
+    draft.unmatched_keeps_compact(progress.draft, skipped)
+    draft.copy_keeps_compact(progress.draft.with_unmatched(skipped), copied)
   } else {
-    delta.unmatched_keeps_compact(progress.draft, progress.batch)
+    draft.unmatched_keeps_compact(progress.draft, progress.batch)
   }
 }

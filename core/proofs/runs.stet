@@ -1,5 +1,5 @@
 // Why a Writer never spells out a long stretch of zeros, or divides one.
-part of delta
+part of draft
 
 // The parts that come before the open zeros.
 spec fn Draft.through_literal(self) -> [Part] { @with_literal_closed().through_copy() }

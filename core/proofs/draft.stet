@@ -1,4 +1,4 @@
-part of delta
+part of draft
 
 // How many zeros `bytes` end with.
 spec fn last_zeros(bytes: [u8]) -> Int {
@@ -14,9 +14,9 @@ spec fn has_no_run(bytes: [u8]) -> Bool {
 }
 
 // Whether none of `bytes` can be in a run, whatever follows them.
-spec fn is_literal(bytes: [u8]) -> Bool { has_no_run(bytes) and bytes.last() != 0 }
+pub spec fn is_literal(bytes: [u8]) -> Bool { has_no_run(bytes) and bytes.last() != 0 }
 
-proof fn takes_in_turn(draft: Draft, bytes: [u8], start: Int, end: Int) {
+pub proof fn takes_in_turn(draft: Draft, bytes: [u8], start: Int, end: Int) {
   require 0 <= start <= end <= bytes.size
   decreases end
   claim draft.with_unmatched(bytes[..end])
@@ -26,7 +26,7 @@ proof fn takes_in_turn(draft: Draft, bytes: [u8], start: Int, end: Int) {
 }
 
 // Zeros that fit in one run can be counted all at once.
-proof fn takes_zeros(draft: Draft, bytes: [u8]) {
+pub proof fn takes_zeros(draft: Draft, bytes: [u8]) {
   spec before = if draft.open_zeros == 1 << 56 { draft.with_zeros_closed() } else { draft }
 
   require bytes.size > 0, before.open_zeros + bytes.size <= 1 << 56
@@ -40,7 +40,7 @@ proof fn takes_zeros(draft: Draft, bytes: [u8]) {
 }
 
 // Bytes that have no run can join the literal all at once.
-proof fn takes_literal(draft: Draft, bytes: [u8]) {
+pub proof fn takes_literal(draft: Draft, bytes: [u8]) {
   spec before = draft.with_zeros_closed()
 
   require bytes.size > 0, bytes[0] != 0, has_no_run(bytes)
