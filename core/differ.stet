@@ -57,7 +57,12 @@ pub spec fn delta_of<n>(signature: Signature<n>, new_data: [u8], digest: [u8]) -
 }
 
 pub spec fn parts_of<n>(signature: Signature<n>, new_data: [u8]) -> [format.Part] {
-  plan.parts(signature, 2 * signature.block_size + (1 << 16), new_data)
+  plan.parts(signature, planned_batch_size(signature), new_data)
+}
+
+// `Differ.new` works this out for itself, so that a slip there can't change the claims too.
+spec fn planned_batch_size<n>(signature: Signature<n>) -> Int {
+  2 * signature.block_size + (1 << 16)
 }
 
 // `digest` shouldn't have had any bytes yet.
@@ -152,7 +157,6 @@ fn Differ.describe_batch(edit self) {
     invariant plan.searched(@signature, progress)
       == plan.searched(@signature, (old self).progress())
 
-    spec before = plan.advanced((old self).progress(), done, @writer.draft(), @next_number)
     found = search.next_block(@signature, @batch[done..], @weight, @next_number)
     @writer.add_unmatched(@batch[done..done + found.skipped])
     done += found.skipped
@@ -163,7 +167,7 @@ fn Differ.describe_batch(edit self) {
     }
 
     prove plan.advanced((old self).progress(), done, @writer.draft(), @next_number)
-      == plan.with_next_match(@signature, before)
+      == plan.with_next_match(@signature, progress)
   }
 
   @digest.add(@batch[..done])
@@ -187,9 +191,8 @@ pub proof fn delta_rebuilds<n>(signature: Signature<n>, base: [u8], new_data: [u
   if signature.is_of(base)
       and signature.has_no_collision(base, new_data)
       and digest.size <= 1 << 56 {
-    batch_size = 2 * signature.block_size + (1 << 16)
-    plan.is_exact(signature, batch_size, base, new_data)
-    format.decodes(plan.parts(signature, batch_size, new_data), digest, base, new_data)
+    plan.is_exact(signature, planned_batch_size(signature), base, new_data)
+    format.decodes(parts_of(signature, new_data), digest, base, new_data)
   }
 }
 
@@ -198,5 +201,5 @@ pub proof fn delta_has_runs<n>(signature: Signature<n>, new_data: [u8]) {
   claim not format.spells_out_a_run(parts_of(signature, new_data))
   claim format.has_whole_runs(parts_of(signature, new_data))
 
-  plan.sends_runs(signature, 2 * signature.block_size + (1 << 16), new_data)
+  plan.sends_runs(signature, planned_batch_size(signature), new_data)
 }
