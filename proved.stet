@@ -5,7 +5,7 @@ import sha256 { Sha256 }
 import system
 import ./core/checkpoint { Checkpoint, CheckpointError }
 import ./core/delta { Instruction }
-import ./core/delta_format
+import ./core/delta_format { Decoded }
 import ./core/differ { Differ }
 import ./core/digest { Digest, Later }
 import ./core/patcher { FetchSize, Interval, Output, PatchError, Patcher }
@@ -159,17 +159,13 @@ pub fn read_in_chunks<n>(chunks: [List<u8>], take hash: fn([u8]) -> [u8; n]) -> 
   reader.finish()
 }
 
-// However the new data is cut, its delta is the same. `diff` is the case of one chunk.
+// However the new data is cut, its delta is the same. `diff` is the case of one chunk. That
+// delta never spells out 32 zeros in a row, and each of its runs is a whole stretch.
 pub fn diff_in_chunks<n, D: Digest>(
   take signature: Signature<n>,
   chunks: [List<u8>],
   take digest: D,
 ) -> List<u8> {
-  claim if digest.value_after(joined(chunks)) is some(value) {
-    result == differ.delta_of(signature, joined(chunks), value)
-  }
-
-  // That delta never spells out 32 zeros in a row, and each of its runs is a whole stretch.
   spec parts = differ.parts_of(old signature, joined(chunks))
   claim if digest.value_after(joined(chunks)) is some(value) {
     result == delta_format.of(parts, value)
@@ -189,6 +185,31 @@ pub fn diff_in_chunks<n, D: Digest>(
   output + diffing.finish()
 }
 
+// These two say what `patch` claims of its outcome. A rebuild may only return the data that the
+// delta describes, if that's within the limit and the delta has no fault.
+spec fn is_right_result<D: Digest>(
+  new_data: [u8],
+  decoded: Decoded,
+  digest: D,
+  max_size: Size,
+) -> Bool {
+  new_data == decoded.written
+    and new_data.size <= max_size
+    and (if digest.value_after(decoded.written) is some(value) { decoded.error(value) is none })
+}
+
+// It may only fail with `too_large` for data that's over the limit, or else with the delta's fault.
+spec fn is_right_error<D: Digest>(
+  error: PatchError,
+  decoded: Decoded,
+  digest: D,
+  max_size: Size,
+) -> Bool {
+  if decoded.written.size > max_size { return error == :too_large }
+  error != :too_large
+    and (if digest.value_after(decoded.written) is some(value) { decoded.error(value) == error })
+}
+
 // However a delta is cut, and whatever size the fetches are, the outcome is what `patch` claims.
 pub fn patch_in_chunks<D: Digest>(
   old_data: [u8],
@@ -198,11 +219,8 @@ pub fn patch_in_chunks<D: Digest>(
   max_size: Size,
 ) -> List<u8> fails PatchError {
   spec decoded = delta_format.decode(old_data, joined(chunks))
-  claim if succeeds { result == decoded.written and result.size <= max_size }
-  claim if fails error { (error == :too_large) == (decoded.written.size > max_size) }
-  claim if decoded.written.size <= max_size and digest.value_after(decoded.written) is some(value) {
-    if fails error { decoded.error(value) == error } else { decoded.error(value) is none }
-  }
+  claim if succeeds { is_right_result(result, decoded, digest, max_size) }
+  claim if fails error { is_right_error(error, decoded, digest, max_size) }
 
   var patching = Patcher.new(old_data.size, digest, max_fetch, max_size), new_data = List<u8>()
   for done, chunk in chunks {

@@ -37,15 +37,8 @@ pub fn patch_in_attempts<D: Digest + Copy>(
 
   spec decoded = delta_format.decode(old_data, delta_bytes)
   claim never fails CheckpointError(_)
-  claim if succeeds { result == decoded.written and result.size <= max_size }
-  claim if fails PatchError(error) { (error == :too_large) == (decoded.written.size > max_size) }
-  claim if decoded.written.size <= max_size and digest.value_after(decoded.written) is some(value) {
-    if fails PatchError(error) {
-      decoded.error(value) == error
-    } else {
-      decoded.error(value) is none
-    }
-  }
+  claim if succeeds { is_right_result(result, decoded, digest, max_size) }
+  claim if fails PatchError(error) { is_right_error(error, decoded, digest, max_size) }
 
   var progress: Progress? = none
   for attempt in earlier {
@@ -96,15 +89,8 @@ fn make_attempt<D: Digest + Copy>(
   spec decoded = delta_format.decode(old_data, delta_bytes)
   claim is_sound(progress, old_data, delta_bytes, digest, max_size)
   claim never fails CheckpointError(_)
-  claim if succeeds { result == decoded.written and result.size <= max_size }
-  claim if fails PatchError(error) { (error == :too_large) == (decoded.written.size > max_size) }
-  claim if decoded.written.size <= max_size and digest.value_after(decoded.written) is some(value) {
-    if fails PatchError(error) {
-      decoded.error(value) == error
-    } else {
-      decoded.error(value) is none
-    }
-  }
+  claim if succeeds { is_right_result(result, decoded, digest, max_size) }
+  claim if fails PatchError(error) { is_right_error(error, decoded, digest, max_size) }
 
   Begun { patching: begun, position, kept } =
     begin(old_data, delta_bytes, digest, max_size, attempt.max_fetch, progress)
