@@ -1,5 +1,5 @@
 // Laws about several calls. This file has no "pub module" line, so users can't import it.
-part proved_checkpoints
+part proved_checkpoints, proved_limits
 
 import sha256 { Sha256 }
 import system
@@ -253,72 +253,4 @@ pub fn instruction_reads_back(instruction: Instruction, later: [u8]) -> Bool {
   delta.put(edit bytes, instruction)
   bytes.extend(later)
   delta.parse(bytes) == :whole(instruction)
-}
-
-// A push ends if `fetch` and `write` do. `Patcher.push` can't claim this itself, since its callers'
-// functions may wait, as the demo's do for its files.
-pub fn patcher_push_ends<D: Digest, E>(
-  edit patcher: Patcher<D>,
-  chunk: [u8],
-  fetch: fn(Size, Size) -> List<u8>? fails E,
-  write: fn([u8]) fails E,
-) {
-  claim terminates
-
-  patcher.push(chunk, fetch, write)
-}
-
-// What a caller's own `fetch` and `write` have seen of a Patcher.
-pub data Seen {
-  fetch_end: Int = 0,
-  fetch_size: Int = 0,
-  written_size: Int = 0,
-  has_write_failed: Bool = false,
-  has_finished: Bool = false,
-}
-
-// Whatever the delta is, and whatever `fetch` and `write` do, a Patcher keeps to its limits, and
-// doesn't report success for output that was lost. That holds for a caller who ignores failures.
-pub fn watch_patcher<D: Digest, E>(
-  old_size: Size,
-  chunks: [List<u8>],
-  take digest: D,
-  max_fetch: FetchSize,
-  max_size: Size,
-  fetch: fn(Size, Size) -> List<u8>? fails E,
-  write: fn([u8]) fails E,
-) -> Seen {
-  claim result.fetch_end <= old_size, result.fetch_size <= max_fetch
-  claim result.written_size <= max_size
-  claim not (result.has_write_failed and result.has_finished)
-
-  var patching = Patcher.new(old_size, digest, max_fetch, max_size)
-  var fetch_end = 0, fetch_size = 0, written_size = 0, has_write_failed = false
-  for chunk in chunks {
-    invariant patching.is_in_step() and written_size == patching.written.size
-    invariant if has_write_failed { patching.has_failed() }
-
-    patching.push(
-      chunk,
-      (offset, size) => {
-        // Without this, the proof needs a long search.
-        invariant written_size == patching.written.size
-
-        fetch_end = max(fetch_end, offset + size)
-        fetch_size = max(fetch_size, size)
-        fetch(offset, size)
-      },
-      bytes => {
-        written_size += bytes.size
-        write(bytes) catch error {
-          has_write_failed = true
-          fail error
-        }
-      },
-    ) catch _ {}
-  }
-
-  var has_finished = true
-  patching.finish() catch _ { has_finished = false }
-  Seen { fetch_end, fetch_size, written_size, has_write_failed, has_finished }
 }

@@ -230,138 +230,3 @@ fn push_chunk<D: Digest>(
 
   if failure is some(error) { fail error }
 }
-
-// What a caller's own functions have seen of a Patcher that carried on.
-pub data SeenResumed {
-  fetch_end: Int = 0,
-  fetch_size: Int = 0,
-  read_back_size: Int = 0,
-
-  // The kept bytes as they were read back, and then all that was written.
-  new_data: List<u8> = [],
-  has_write_failed: Bool = false,
-  has_finished: Bool = false,
-}
-
-// Whatever the checkpoint and the delta are, and whatever the caller's functions do, a Patcher that
-// carries on keeps to its limits, and only succeeds for a result that has the delta's digest.
-pub fn watch_resumed<D: Digest, E>(
-  saved: Checkpoint,
-  old_size: Size,
-  chunks: [List<u8>],
-  take digest: D,
-  interval: Interval?,
-  max_fetch: FetchSize,
-  max_size: Size,
-  read_back: fn(Size, Size) -> List<u8>? fails E,
-  fetch: fn(Size, Size) -> List<u8>? fails E,
-  write: fn(Output) fails E,
-) -> SeenResumed {
-  claim result.fetch_end <= old_size, result.fetch_size <= max_fetch
-  claim result.read_back_size <= max_fetch, result.new_data.size <= max_size
-  claim not (result.has_write_failed and result.has_finished)
-  claim if result.has_finished and digest.value_after(result.new_data) is some(value) {
-    patcher.ends_with(joined(chunks), value)
-  }
-
-  var read_back_size = 0, new_data = List<u8>()
-  var patching = resume_watched(
-    saved,
-    old_size,
-    digest,
-    max_fetch,
-    max_size,
-    read_back,
-    edit read_back_size,
-    edit new_data,
-  ) catch _ {
-    return SeenResumed { read_back_size }
-  }
-
-  var fetch_end = 0, fetch_size = 0, has_write_failed = false
-  for done, chunk in chunks {
-    invariant patching.is_in_step() and new_data == patching.written
-    invariant identical(patching.first_digest, old digest)
-    invariant if has_write_failed { patching.has_failed() }
-    invariant patching.has_failed() or patching.pushed == joined(chunks[..done])
-
-    prove joined(chunks[..done + 1]) == joined(chunks[..done]) + chunk
-    patching.push_with_checkpoints(
-      chunk,
-      interval,
-      (offset, size) => {
-        invariant new_data == patching.written
-
-        fetch_end = max(fetch_end, offset + size)
-        fetch_size = max(fetch_size, size)
-        fetch(offset, size)
-      },
-      output => {
-        if output is :new_data(bytes) { new_data.extend(bytes) }
-        write(output) catch error {
-          has_write_failed = true
-          fail error
-        }
-      },
-    ) catch _ {}
-  }
-
-  var has_finished = true
-  patching.finish() catch _ { has_finished = false }
-  SeenResumed { fetch_end, fetch_size, read_back_size, new_data, has_write_failed, has_finished }
-}
-
-fn resume_watched<D: Digest, E>(
-  saved: Checkpoint,
-  old_size: Size,
-  take digest: D,
-  max_fetch: FetchSize,
-  max_size: Size,
-  read_back: fn(Size, Size) -> List<u8>? fails E,
-  edit read_back_size: Int,
-  edit kept: List<u8>,
-) -> Patcher<D> {
-  proved require read_back_size == 0, kept.is_empty()
-
-  claim read_back_size <= max_fetch
-  claim if succeeds {
-    result.written == kept and result.is_in_step() and result.pushed.is_empty()
-  }
-
-  claim if succeeds {
-    identical(result.first_digest, digest) and result.max_size == max_size
-  }
-
-  Patcher.resume(saved, old_size, digest, (offset, size) => {
-    read_back_size = max(read_back_size, size)
-    bytes = try read_back(offset, size)
-    kept.extend(bytes)
-    bytes
-  }, max_fetch, max_size)
-}
-
-// Carrying on ends, and so does a push with checkpoints, if the caller's functions do.
-pub fn resume_ends<D: Digest, E>(
-  saved: Checkpoint,
-  old_size: Size,
-  take digest: D,
-  max_fetch: FetchSize,
-  max_size: Size,
-  read_back: fn(Size, Size) -> List<u8>? fails E,
-) -> Patcher<D> {
-  claim terminates
-
-  Patcher.resume(saved, old_size, digest, read_back, max_fetch, max_size)
-}
-
-pub fn push_with_checkpoints_ends<D: Digest, E>(
-  edit patching: Patcher<D>,
-  chunk: [u8],
-  interval: Interval?,
-  fetch: fn(Size, Size) -> List<u8>? fails E,
-  write: fn(Output) fails E,
-) {
-  claim terminates
-
-  patching.push_with_checkpoints(chunk, interval, fetch, write)
-}
