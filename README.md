@@ -1,11 +1,29 @@
 # rolldelta
-A Stet package that brings old bytes up to date by sending mostly what changed, as rsync does.
+rolldelta is a Stet package that brings old bytes up to date by sending mostly what changed, as rsync does. A backup tool could use it to upload a changed disk image, or a navigation device to refresh its maps. An update takes three steps:
 
 1. The side with the old data **signs** it: a checksum and a strong hash for each block.
 2. The side with the new data **diffs** it against that signature, into copies, literals and runs of zeros.
 3. The first side **patches** its old data with that delta, and verifies the result's digest.
 
-It does no input or output itself. Add it with `stet add PATH/TO/THIS/FOLDER local/rolldelta`.
+## Try it
+The sample program, [demo/main.stet](demo/main.stet), does those steps with files of any size. Run these commands from this folder. They build the demo, make two versions of a file of about 7 MB, and rebuild the new one from the old one and a delta of 63 bytes.
+
+```sh
+mkdir -p tmp
+stet build demo/main.stet -o tmp/demo
+seq 1 1000000 > tmp/old.img
+{ echo "A new first line"; cat tmp/old.img; } > tmp/new.img
+
+tmp/demo sign tmp/old.img tmp/old.signature
+tmp/demo diff tmp/old.signature tmp/new.img tmp/update.delta
+tmp/demo patch tmp/old.img tmp/update.delta tmp/patched.img 8000000000
+cmp tmp/new.img tmp/patched.img
+```
+
+The last argument of `patch` is `max_size`, the most bytes that the result may have. `cmp` prints nothing, since the two files are the same.
+
+## Use it in a program
+The package does no input or output itself. Add it to your project with `stet add PATH/TO/THIS/FOLDER local/rolldelta`. This program does the three steps in memory:
 
 ```stet
 import local/rolldelta
@@ -32,7 +50,7 @@ Among the bytes that no copy covers, each stretch of 32 or more zeros is sent as
 **Update the rebuilding side first.** A version from before runs refuses a delta that has one as damaged, and likewise a checkpoint from inside one. Signatures are the same as before, and earlier deltas and checkpoints still work.
 
 ## Streaming
-For data that doesn't fit in memory, `push` chunks of any size, and then call `finish`.
+For data that doesn't fit in memory, `push` chunks of any size, and then call `finish`. [demo/main.stet](demo/main.stet) shows each of these in use.
 
 | Make | `push(chunk)` takes | `finish()` |
 |-|-|-|
@@ -42,15 +60,6 @@ For data that doesn't fit in memory, `push` chunks of any size, and then call `f
 | `Patcher.new(old_size, digest, max_fetch: 65536, max_size: …)` | delta bytes, with `fetch(offset, size)` for old ranges and `write(bytes)` for new data | fails unless the digest matches |
 
 **What a Patcher writes is provisional until `finish` succeeds.** Write it somewhere new, and not over the old data, which later copies may still need. The digest catches damage, but not forgery, since whoever makes a delta chooses its digest.
-
-[demo/main.stet](demo/main.stet) does all of this with files, and is the place to start:
-
-    stet build demo/main.stet -o tmp/demo
-    tmp/demo sign old.img old.signature
-    tmp/demo diff old.signature new.img update.delta
-    tmp/demo patch old.img update.delta rebuilt.img 8000000000
-
-The last argument is `max_size`, the most bytes that the result may have.
 
 ## Carrying on after a cut
 A streaming rebuild can hand out checkpoints, and carry on from one later, even in another process. Call `push_with_checkpoints` in place of `push`. Each time the result's size reaches a multiple of the interval, it hands one out, before it writes any more.
@@ -81,7 +90,9 @@ result.resize(saved.kept_size)
 // Push the delta from saved.delta_position on, and then call finish.
 ```
 
-| Before anything is written | It fails with |
+A checkpoint that can't be used is refused before anything is written:
+
+| If | It fails with |
 |-|-|
 | The checkpoint is cut short, lengthened or has a byte changed | `CheckpointError.damaged`, from `Checkpoint.read` |
 | The old data has another size | `CheckpointError.other_old_size` |
@@ -98,17 +109,27 @@ A checkpoint doesn't identify the delta or the old data's contents. If either ha
 
 Saving in another order can cost you the progress, since `resume` refuses kept bytes that were lost. Leave the old data as it is until the end.
 
-[demo/rebuild.stet](demo/rebuild.stet) does this, with a checkpoint every 64 MiB:
+## The demo's `rebuild`
+[demo/rebuild.stet](demo/rebuild.stet) follows those four steps, with a checkpoint every 64 MiB. It takes the same arguments as `patch`, so you can run it on the files from "Try it":
 
-    tmp/demo rebuild old.img update.delta rebuilt.img 8000000000
+```sh
+tmp/demo rebuild tmp/old.img tmp/update.delta tmp/rebuilt.img 8000000000
+cmp tmp/new.img tmp/rebuilt.img
+```
 
-Stop it at any moment, and run it again with the same arguments. It keeps its working files in the folder rebuilt.img.rolldelta-work, and removes that after a success or a refused delta. If its progress is refused, or leads to a refused result, it starts over, once. The delta has to be a file, and not a pipe.
+Stop it at any moment, and run it again with the same arguments. It keeps its working files in the folder tmp/rebuilt.img.rolldelta-work, and removes that after a success or a refused delta. If its progress is refused, or leads to a refused result, it starts over, once. The delta has to be a file, and not a pipe.
 
 **It reads the result back before it replaces the target.** If the partial result was cut, lengthened or changed during the run, before its last byte was written, `rebuild` fails and names that file. The target is as it was, and the next run finishes. No program can notice a change in the last moment: one that comes after the last byte is written, between that read and the rename, can still reach the target.
 
-**It only carries on from its own files.** It refuses progress if the working folder is a link or another user's, if a working file isn't a plain file, or if the partial result has another name, or belongs to neither you nor the target's owner. It then starts over, or fails with the target untouched if it can't clear that folder away.
+**It only carries on from its own files.** It refuses progress if the working folder is a link or another user's, if a working file isn't a plain file, or if the partial result has another name, or belongs to neither you nor the target's owner. It then starts over, or fails with the target untouched if it can't clear that folder away. Those checks are in [demo/working_folder.stet](demo/working_folder.stet).
 
 **The target keeps the permissions and owner that it has when the last run begins,** as far as you may give them to a file, and without any set-ID or sticky bit. Each run gives them to the partial result before it adds to it, and a read-only target carries on like any other. Only you can enter the working folder.
+
+### The demo's limits
+- `rebuild` replaces a target that's a symbolic link, while `patch` updates the file behind it.
+- Repeating a finished update in place can fail, and blame the old data or the delta. The file stays right.
+- `rebuild` deletes all that's in its working folder, even what it didn't put there. That folder's name is 15 bytes longer than the target's, so where a name can have 255 bytes, the target's can have 240.
+- A sparse image comes back at its full size, from both `patch` and `rebuild`.
 
 ## Your hash and digest
 Both sides have to use the same ones. The strong hash is any named `fn([u8]) -> [u8; n]`. The digest is std's `Sha256`, or a type of yours whose value doesn't depend on how the bytes are divided among calls of `add`:
@@ -131,15 +152,23 @@ A block is 1 byte to 16 MiB. Each takes 9 + n bytes in a signature, and about 24
 On one core of a Xeon, with SHA-256 and 2 GiB files, the demo signs and patches at about 900 MB/s in 13 MB of memory. It diffs in about 30 MB, at 550 MB/s where the data is unchanged and 185 MB/s where nothing matches. However short a delta's instructions are, `rebuild` takes about as long as `patch`, plus its syncs and one more read of the result.
 
 ## What's proved
-[proved.stet](proved.stet) has the laws about whole streams, and [proved_checkpoints.stet](proved_checkpoints.stet) those about carrying on.
+[proved.stet](proved.stet) has the laws about whole streams, [proved_checkpoints.stet](proved_checkpoints.stet) those about carrying on, and [proved_limits.stet](proved_limits.stet) those about a Patcher's limits. Which of them are proved for you depends on your digest.
 
-- **Signing, diffing and patching succeed and give exactly the new data,** unless some new bytes have an old block's strong hash and aren't that block. That holds in memory, and in chunks of any size.
-- **A delta that you make never spells out 32 zeros in a row,** in one literal or across neighboring ones, whatever the signature is. Each of its runs has at least 32 zeros, and takes in all those beside it that no copy covers, up to the format's limit of 2^56.
-- **Chunks change nothing.** The signature and the delta are the same bytes, and a SignatureReader or a Patcher gives the same result or the same error. The size of the fetches changes nothing either.
-- **A rebuild only succeeds if the delta ends with the digest of exactly what was written,** whatever the delta and the old data are. It can't succeed after any `push` or any `write` has failed.
-- **However often a rebuild is cut off, carrying on from any of its checkpoints gives the result or the error of an uninterrupted one,** if the old data, the delta, `max_size` and the kept bytes are unchanged. The interval, the chunks and `max_fetch` may differ each time.
-- **A rebuild that carries on only succeeds if the delta ends with the digest of the whole result,** whatever the checkpoint is. The whole result is the kept bytes as they were read back, and then all that was written.
-- A checkpoint is 64 bytes longer than the digest, and is read as it was written. It's refused if it's cut short, lengthened or has one byte changed, if the old data has another size, or if the kept bytes have another digest.
+### With `Sha256` alone
+- However often a rebuild is cut off, carrying on from any of its checkpoints gives the result or the error of an uninterrupted one, if the old data, the delta, `max_size` and the kept bytes are unchanged. The interval, the chunks and `max_fetch` may differ each time.
+
+### With `Sha256`, or a digest that defines `value_after`
+`value_after` is an optional member of `Digest`, in [core/digest.stet](core/digest.stet). Your digest has to define it and keep its claims. `QuickDigest` above doesn't define it, so don't take these rules as proved for a digest like that.
+
+- Signing, diffing and patching succeed and give exactly the new data, unless some new bytes have an old block's strong hash and aren't that block. That holds in memory, and in chunks of any size.
+- A delta that you make never spells out 32 zeros in a row, in one literal or across neighboring ones, whatever the signature is. Each of its runs has at least 32 zeros, and takes in all those beside it that no copy covers, up to the format's limit of 2^56.
+- Chunks change nothing. The signature and the delta are the same bytes, and a SignatureReader or a Patcher gives the same result or the same error. The size of the fetches changes nothing either.
+- A rebuild only succeeds if the delta ends with the digest of exactly what was written, whatever the delta and the old data are. It can't succeed after any `push` or any `write` has failed.
+- A rebuild that carries on only succeeds if the delta ends with the digest of the whole result, whatever the checkpoint is. The whole result is the kept bytes as they were read back, and then all that was written.
+- Carrying on is refused if the kept bytes have another digest than the checkpoint's.
+
+### With any digest
+- A checkpoint is 64 bytes longer than the digest, and is read as it was written. It's refused if it's cut short, lengthened or has one byte changed, or if the old data has another size.
 - A `push_with_checkpoints` that succeeds makes one checkpoint for each multiple of the interval that it reaches. Handing them to you is only tested.
 - A result never passes `max_size`, counting any kept bytes, and that limit only stops a delta that describes more.
 - Signatures and deltas are written and read as the formats below say, and a malformed one is refused.
@@ -150,21 +179,22 @@ On one core of a Xeon, with SHA-256 and 2 GiB files, the demo signs and patches 
 - `sign`, `diff` and `patch` always end, and so does each `push`, `push_with_checkpoints`, `resume` and `finish`.
 
 ### Where the proofs stop
-- **With a digest of your own, don't take the six rules in bold as proved.** They're proved for `Sha256`. Five of them also hold for a digest that defines the optional `value_after` and keeps its claims, in [core/digest.stet](core/digest.stet). `QuickDigest` above doesn't define it. That carrying on gives the uninterrupted result is proved for `Sha256` alone.
 - The proofs are checked for strong hashes of 32 bytes, as SHA-256's are, and for sample sizes of 1, 3 and 16 bytes. They suppose that your own functions return, and that std keeps its claims.
 - Which result or error a Patcher gives is proved for data in memory, where the old data doesn't change and no fetch or write fails. The demo's use of files is only tested.
 - Nothing is proved of speed, of how well a hash or a digest resists collisions, or of how small a delta is. Data on which the rolling checksum keeps colliding, such as a large table of bit parities, can be sent again in full. And if the old data has a block of zeros, empty space is sent as copies of it and not as a run, so 512 MiB can cost about 1 MB.
 
 ## What's only tested
-- Total memory, including the literal that a Differ is putting together. tests/memory.tests passes 8 MiB or more through a Signer, a Differ and a Patcher, each under a limit of 1 MiB, and checks that `patch` stops at `max_size` under the same limit. A Patcher that reads back 192 MiB has to fit in it too, and so does a signature of 16,000 blocks. Larger signatures were measured by hand.
+- Total memory stays bounded, including the literal that a Differ is putting together. tests/memory.tests passes 8 MiB or more through a Signer, a Differ and a Patcher, each under a limit of 1 MiB, and checks that `patch` stops at `max_size` under the same limit. A Patcher that reads back 192 MiB has to fit in it too, and so does a signature of 16,000 blocks. Larger signatures were measured by hand.
 - Unchanged data is one copy, and less than a block is sent again for each edge of a change.
 - With a real digest, a wrong base or a damaged delta is refused unless it gives the new data, as a base does whose wrong part is never copied.
 - Each checkpoint is handed out exactly at its multiple, and is the same bytes whatever the chunks and fetches are. Kept bytes are read back only once, and each refusal has the error in the table above.
 - The demo's `rebuild` finishes after a simulated power cut at each of its writes, a kill or a failing disk, and two runs at once take turns.
 - On a simulated disk, `rebuild` refuses a partial result that's damaged during a run, and changes no other file when a working file is a link or another user's. After generated histories of stops and changes to the target, it ends as an uninterrupted run does. An ordinary user's rebuild is only tested there.
-- test/rebuild.py runs cases of those kinds on a real disk, with images of 256 MiB. It also checks that on zero-padded records `rebuild` takes less than three times the processor time of `patch`.
-- test/large.py runs the demo on an image of over 4 GiB, on one that grew by 512 MiB of zeros, and on a signature that's meant to stall it. It also kills a `rebuild` of 256 MiB, inside a copy and inside a run, and counts what the next run writes.
+- test/rebuild.py runs cases of those kinds on a real disk, with images of 256 MiB. It kills a `rebuild` inside a copy and inside a run, and counts what the next run writes. It also checks that on zero-padded records `rebuild` takes less than three times the processor time of `patch`.
+- test/large.py runs the demo on an image of over 4 GiB, on one that grew by 512 MiB of zeros, and on a signature that's meant to stall it.
 - test/importer.py proves and runs a program that imports the package with its own hash and digest.
+
+To check all of this, run `stet prove --thorough` and then `stet test --thorough --scripts`.
 
 ## Formats
 Fixed-width numbers are little-endian, and a varint is unsigned LEB128.
