@@ -277,6 +277,8 @@ pub fn Patcher.push_with_checkpoints<D: Digest, E>(
     invariant @pushed + rest == old @pushed + chunk
     invariant if old @state is :failed(_) { @state is :failed(_) }
     invariant if (old self).is_in_step() { @is_in_step() }
+
+    // Each checkpoint is sound when it's made, and no later step can change that.
     invariant if (old self).is_in_step() and (old self).saves_soundly() { @saves_soundly() }
 
     // If `fetch` or `write` fails part of the way through, this is the state that's left.

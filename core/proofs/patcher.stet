@@ -239,6 +239,7 @@ proof fn is_sound_here<D: Digest>(
       )
     }
   } by {
+    // What follows the checkpoint's position is one of the futures that the Patcher is in step for.
     future = Future { base: whole.base, bytes: whole.bytes[Int(patcher.delta_position)..] }
     prove patcher.pushed + future.bytes == whole.bytes[patcher.first_position()..]
   }
